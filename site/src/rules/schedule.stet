@@ -1,0 +1,91 @@
+// When the heating is on. The caretaker's clips and the timer's settings are both kept this way.
+import json { Json }
+import ./week { Day, Minute, Span, day_minutes }
+
+// How far apart the times are that a timer can be set to.
+pub table Step | minutes: Int | label: Str {
+  five         | 5            | "5 minutes"
+  ten          | 10           | "10 minutes"
+  quarter      | 15           | "15 minutes"
+  half         | 30           | "30 minutes"
+  hour         | 60           | "1 hour"
+}
+
+pub Step is Json
+
+pub fn Step.suits(self, span: Span) -> Bool {
+  span.start % @minutes == 0 and span.end % @minutes == 0
+}
+
+// Moves each end outward to the nearest step.
+pub fn Step.widen(self, span: Span) -> Span {
+  claim @suits(result)
+  claim span.start - @minutes < result.start <= span.start
+  claim span.end <= result.end < span.end + @minutes
+
+  Span { start: span.start / @minutes * @minutes, end: span.end.ceil_div(@minutes) * @minutes }
+}
+
+// One day's heating.
+pub type Schedule { pub readonly spans: List<Span> = [] }
+  // The spans are in order and never touch, so on and off times take turns.
+  // allow(slow-guard): A day has room for only 144 spans that don't touch.
+  claim every later in 0..@spans.size {
+    every earlier in 0..later { @spans[earlier].end < @spans[later].start }
+  }
+
+pub Schedule is Json
+
+pub fn Schedule.new() -> Schedule { Schedule {} }
+
+pub fn Schedule.is_on(self, minute: Int) -> Bool { @spans.any(span => span.has(minute)) }
+
+pub fn Schedule.minutes(self) -> Int { @spans.sum(span => span.minutes()) }
+
+// Whether the heating is on from the start of a span to its end.
+pub fn Schedule.covers(self, span: Span) -> Bool {
+  @spans.any(own => own.start <= span.start and span.end <= own.end)
+}
+
+pub fn Schedule.is_on_steps(self, step: Step) -> Bool { @spans.all(span => step.suits(span)) }
+
+// Adds a span, and joins it to any that it touches.
+pub fn Schedule.add(edit self, span: Span) {
+  claim @covers(span)
+  claim every kept: Span {
+    if old @covers(kept) { @covers(kept) }
+  }
+
+  claim every step: Step {
+    if old @is_on_steps(step) and step.suits(span) { @is_on_steps(step) }
+  }
+
+  var first = 0
+  while first < @spans.size and @spans[first].end < span.start { first += 1 }
+  var past = first
+  while past < @spans.size and @spans[past].start <= span.end { past += 1 }
+
+  joined = if first == past {
+    span
+  } else {
+    Span { start: min(span.start, @spans[first].start), end: max(span.end, @spans[past - 1].end) }
+  }
+
+  @spans.replace_range(first, past, [joined])
+}
+
+pub fn Schedule.remove(edit self, span: Span) {
+  at = @spans.find(span) else return
+  @spans.remove(at)
+}
+
+// The span that the heating is in at this minute.
+pub fn Schedule.span_at(self, minute: Int) -> Span? { @spans.first_where(span => span.has(minute)) }
+
+// A schedule for each day, from Monday.
+pub data Heating { days: [Schedule; 7] = [Schedule(); 7] }
+pub Heating is Json
+
+pub fn Heating.on(self, day: Day) -> edit Schedule { @days[Int(day)] }
+
+pub fn Heating.minutes(self) -> Int { @days.sum(schedule => schedule.minutes()) }
