@@ -1,0 +1,16 @@
+test "every way to group seven days is listed once" {
+  // That's the seventh Bell number.
+  expect all.size == 877 and Set.of(all.map(grouping => grouping.groups)).size == 877
+}
+
+test "a timer allows only its own kind of groups" {
+  // Days in a row are cut or not at each of the six midnights.
+  expect all.count(grouping => Blocks.days_in_a_row.allows(grouping.groups)) == 64
+
+  blocks = all.filter(grouping => Blocks.five_and_two.allows(grouping.groups))
+  expect blocks.map(grouping => grouping.groups.map(days => label(days)).join(" / "))
+    == ["Every day", "Mon–Fri / Sat, Sun"]
+}
+
+expect label([:monday, :tuesday, :wednesday, :saturday]) == "Mon–Wed, Sat"
+expect label([:monday, :thursday, :friday, :sunday]) == "Mon, Thu, Fri, Sun"

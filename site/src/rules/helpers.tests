@@ -1,0 +1,14 @@
+import ./schedule { Heating }
+import ./week { Day, Span }
+
+// Reads a span such as "09:00-11:30".
+pub fn span(text: Str) -> Span {
+  (start, some(end)) = text.cut('-') else panic("a span needs a dash")
+  week.read_span(start, end) catch _ { panic("that isn't a span") }
+}
+
+pub fn heating_of(clips: [(Day, Span)]) -> Heating {
+  var heating = Heating {}
+  for (day, clip) in clips { heating.on(day).add(clip) }
+  heating
+}

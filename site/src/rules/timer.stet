@@ -1,0 +1,80 @@
+// The old timer, and the programs that it can hold. The type Program keeps the page's first two
+// rules.
+import json { Json }
+import ./grouping { Blocks }
+import ./schedule { Heating, Schedule, Step }
+import ./week { Day }
+
+pub const most_switch_times = 20
+
+// Every timer can switch on and off once.
+pub type Capacity = Int where 2 <= it <= most_switch_times
+
+// `capacity` counts the on times and the off times, for all the groups together.
+pub data Timer { capacity: Capacity, step: Step, blocks: Blocks }
+pub Timer is Json
+
+// A group has just one schedule, so there's no way for its days to differ.
+pub data Group { days: List<Day>, schedule: Schedule }
+
+// Each span takes an on time and an off time, however many days share it.
+pub fn count_switch_times(groups: [Group]) -> Int {
+  2 * groups.sum(group => group.schedule.spans.size)
+}
+
+pub spec fn fits(timer: Timer, groups: [Group]) -> Bool {
+  // The timer holds all the switch times.
+  is_held = 2 * groups.sum(group => group.schedule.spans.size) <= timer.capacity
+
+  // Each of them falls on one of its steps.
+  is_on_steps = every group in groups {
+    every span in group.schedule.spans {
+      span.start % timer.step.minutes == 0 and span.end % timer.step.minutes == 0
+    }
+  }
+
+  // Every day is in exactly one group.
+  is_whole_week = every day: Day { groups.count(group => group.days.has(day)) == 1 }
+
+  is_held and is_on_steps and is_whole_week
+}
+
+pub type Program { pub readonly timer: Timer, pub readonly groups: List<Group> }
+  claim fits(@timer, @groups)
+
+pub fn Program.new(timer: Timer, take groups: List<Group>) -> Program {
+  proved require fits(timer, groups)
+
+  Program { timer, groups }
+}
+
+pub fn Program.switch_times(self) -> Int { count_switch_times(@groups) }
+
+// Where this day's group is in the list of groups.
+pub fn Program.group_of(self, day: Day) -> Size {
+  claim result < @groups.size and @groups[result].days.has(day)
+  claim every at, group in @groups {
+    if group.days.has(day) { at == result }
+  }
+
+  @groups.find_where(group => group.days.has(day)) else panic("a day has no group")
+}
+
+// What the timer does on each day of the week.
+pub fn Program.heating(self) -> Heating {
+  // Days in a group have identical settings.
+  claim every group in @groups {
+    every day in group.days { result.on(day) == group.schedule }
+  }
+
+  var heating = Heating {}
+  for at, day in Day.all {
+    invariant every done: Day {
+      if Int(done) < at { heating.on(done) == @groups[@group_of(done)].schedule }
+    }
+
+    heating.days[at] = @groups[@group_of(day)].schedule
+  }
+
+  heating
+}
