@@ -1,0 +1,84 @@
+// Finds the bookings that would be cold, which is the page's third rule.
+import ./forecast { Forecast, Readings }
+import ./hall { Booking, Place, Room }
+import ./heat { Degrees }
+import ./week { tick_at, tick_minutes }
+
+// The air is below what's wanted at some time from the booking's first moment to its last.
+pub spec fn dips(booking: Booking, air: Readings) -> Bool {
+  midnight = Int(booking.day) * 288
+  any tick in midnight + booking.span.start / 5..=midnight + booking.span.end / 5 {
+    air[tick] < booking.wanted
+  }
+}
+
+spec fn is_listed(cold: [ColdBooking], room: Int, booking: Int) -> Bool {
+  any entry in cold { entry.place.room == room and entry.place.booking == booking }
+}
+
+// The entry is one of the hall's bookings, and that booking does dip.
+spec fn is_true(entry: ColdBooking, rooms: [Room], forecasts: [Forecast]) -> Bool {
+  rooms.get(entry.place.room) is some(room)
+    and room.bookings.get(entry.place.booking) == entry.booking
+    and dips(entry.booking, forecasts[entry.place.room].air)
+}
+
+// Every booking that dips is on the list, and nothing else is.
+pub spec fn lists_just_the_cold(cold: [ColdBooking], rooms: [Room], forecasts: [Forecast]) -> Bool {
+  is_complete = every room_at, room in rooms {
+    every at, booking in room.bookings {
+      if dips(booking, forecasts[room_at].air) { is_listed(cold, room_at, at) }
+    }
+  }
+
+  is_complete and every entry in cold { is_true(entry, rooms, forecasts) }
+}
+
+pub data Chill { at_start: Degrees, lowest: Degrees, minutes: Int }
+pub data ColdBooking { place: Place, booking: Booking, chill: Chill }
+
+// Returns none for a booking that's warm throughout.
+pub fn chill_of(booking: Booking, air: Readings) -> Chill? {
+  claim (result is not none) == dips(booking, air)
+
+  during = air[tick_at(booking.day, booking.span.start)..=tick_at(booking.day, booking.span.end)]
+  lowest = during.min() else panic("a booking has no readings")
+  if lowest >= booking.wanted { return none }
+  cold_minutes = during.count(reading => reading < booking.wanted) * tick_minutes
+  Chill { at_start: during[0], lowest, minutes: min(cold_minutes, booking.span.minutes()) }
+}
+
+// Lists them in the order that they happen.
+pub fn find_cold(rooms: [Room], forecasts: [Forecast]) -> List<ColdBooking> {
+  require forecasts.size == rooms.size
+  claim lists_just_the_cold(result, rooms, forecasts)
+
+  var cold = List<ColdBooking>()
+  for room_at, room in rooms {
+    invariant lists_just_the_cold(cold, rooms[..room_at], forecasts)
+
+    cold.append(cold_in_room(room_at, room.bookings, forecasts[room_at].air))
+  }
+
+  cold.sorted_by(entry => tick_at(entry.booking.day, entry.booking.span.start))
+}
+
+fn cold_in_room(room: Size, bookings: [Booking], air: Readings) -> List<ColdBooking> {
+  claim every at, booking in bookings {
+    if dips(booking, air) { is_listed(result, room, at) }
+  }
+
+  claim every entry in result {
+    entry.place.room == room
+      and bookings.get(entry.place.booking) == entry.booking
+      and dips(entry.booking, air)
+  }
+
+  var cold = List<ColdBooking>()
+  for at, booking in bookings {
+    chill = chill_of(booking, air) else continue
+    cold.push(ColdBooking { place: Place { room, booking: at }, booking, chill })
+  }
+
+  cold
+}

@@ -1,0 +1,48 @@
+// Everything that the caretaker enters.
+import json { Json }
+import ./heat { Degrees, Model, Walls }
+import ./schedule { Heating }
+import ./timer { Timer }
+import ./warm_ups { WarmUp }
+import ./week { Day, Span }
+
+// That's as many as the picture of the hall has room for.
+pub const most_rooms = 4
+
+pub type Comfort = Degrees where 5.0 <= it <= 30.0, "Give a temperature from 5 to 30."
+pub type Kilowatts = Decimal(1) where 0.1 <= it <= 500.0, "Give from 0.1 to 500 kW."
+pub type Pence = Decimal(2) where 0.0 <= it <= 200.0, "Give from 0 to 200 pence."
+pub type Percent = Int where 30 <= it <= 500, "Give from 30 to 500 percent."
+
+pub data Booking { name: Text, day: Day, span: Span, wanted: Comfort }
+
+// One timer runs all the rooms' radiators, and each room's thermostat turns its own down.
+pub data Room {
+  name: Text,
+  radiators: Kilowatts,
+  thermostat: Comfort,
+  walls: Walls,
+  warm_ups: List<WarmUp> = [],
+  bookings: List<Booking> = [],
+}
+
+pub fn Room.model(self) -> Model { warm_ups.fit(@warm_ups, @walls) }
+
+// Every day of the week has this weather, in whole degrees.
+pub data Weather { night: Int, day: Int } where -15 <= night <= day <= 20
+
+pub data Fuel { price: Pence, efficiency: Percent }
+
+// `clips` is none for as long as they follow the bookings, and haven't been trimmed by hand.
+pub data Hall {
+  rooms: List<Room>,
+  weather: Weather,
+  fuel: Fuel,
+  timer: Timer,
+  clips: Heating? = none,
+} where 1 <= rooms.size <= most_rooms
+
+pub Hall is Json
+
+// Where a booking is kept: which room, and which of that room's bookings.
+pub data Place { room: Size, booking: Size }
