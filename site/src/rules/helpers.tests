@@ -1,3 +1,5 @@
+import ./example
+import ./hall { Booking, Hall }
 import ./schedule { Heating }
 import ./week { Day, Span }
 
@@ -11,4 +13,11 @@ pub fn heating_of(clips: [(Day, Span)]) -> Heating {
   var heating = Heating {}
   for (day, clip) in clips { heating.on(day).add(clip) }
   heating
+}
+
+// A hall of one room, with the usual warm-up and 18 kW of radiators.
+pub fn hall_with(bookings: List<Booking>) -> Hall {
+  var hall = example.empty_hall()
+  hall.rooms[0].bookings = bookings
+  hall
 }

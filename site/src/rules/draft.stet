@@ -1,0 +1,75 @@
+// Works out the heating clips that the bookings need, each starting as late as it can.
+import ./cold { chill_of }
+import ./forecast { forecast }
+import ./hall { Booking, Hall, Room, Weather }
+import ./heat { Degrees, Model }
+import ./schedule { Heating }
+import ./week { Span, day_minutes, tick_at, tick_minutes }
+
+// The page never suggests heating for longer than this before a booking.
+pub const longest_lead_hours = 12
+const longest_lead = longest_lead_hours * 60
+
+// Each clip leaves warmth in the walls that the later ones rely on. With nothing to spare, a small
+// trim on Monday would make the rest of the week cold.
+const margin: Degrees = 0.5
+
+pub fn draft(hall: Hall) -> Heating {
+  var clips = Heating {}
+  var bookings = List<(Size, Booking)>()
+  for at, room in hall.rooms {
+    for booking in room.bookings {
+      clips.on(booking.day).add(booking.span)
+      bookings.push((at, booking))
+    }
+  }
+
+  // Going in order lets each booking use the warmth that the earlier ones leave in the walls.
+  bookings.sort_by(((_, booking)) => tick_at(booking.day, booking.span.start))
+  models = hall.rooms.map(room => room.model())
+  for (at, booking) in bookings {
+    warm(edit clips, booking, hall.rooms[at], models[at], hall.weather)
+  }
+
+  clips
+}
+
+// Adds the shortest clip that keeps a booking warm, or else the longest that's allowed.
+pub fn warm(edit clips: Heating, booking: Booking, room: Room, model: Model, weather: Weather) {
+  // No amount of heating gets past the thermostat.
+  goal = Booking { ..booking, wanted: min(booking.wanted + margin, room.thermostat) }
+
+  // More heat never makes a room colder, so the search can go by halves.
+  var shortest = 0, longest = longest_lead / tick_minutes
+  while shortest < longest {
+    ticks = (shortest + longest) / 2
+    var tried = copy clips
+    add_clip(edit tried, booking, ticks * tick_minutes)
+    if is_warm(tried, goal, room, model, weather) { longest = ticks } else { shortest = ticks + 1 }
+  }
+
+  add_clip(edit clips, booking, shortest * tick_minutes)
+}
+
+pub type Remedy = heat_longer | raise_thermostat | out_of_reach
+
+// What it would take to warm a booking that's cold with these clips.
+pub fn remedy(clips: Heating, booking: Booking, room: Room, weather: Weather) -> Remedy {
+  if booking.wanted > room.thermostat { return :raise_thermostat }
+  var longest = copy clips
+  add_clip(edit longest, booking, longest_lead)
+  if is_warm(longest, booking, room, room.model(), weather) { :heat_longer } else { :out_of_reach }
+}
+
+fn is_warm(clips: Heating, booking: Booking, room: Room, model: Model, weather: Weather) -> Bool {
+  chill_of(booking, forecast(room, model, weather, clips).air) is none
+}
+
+// Heats from some minutes before a booking until its end. That may begin on the evening before.
+fn add_clip(edit clips: Heating, booking: Booking, lead: Int) {
+  start = booking.span.start - lead
+  clips.on(booking.day).add(Span { start: max(start, 0), end: booking.span.end })
+  if start < 0 {
+    clips.on(booking.day.previous()).add(Span { start: day_minutes + start, end: day_minutes })
+  }
+}
