@@ -1,0 +1,25 @@
+// What the page tests share.
+import json
+import test_tabs { BrowserTab, open_blank_tab }
+import ./rules/hall { Booking, Hall, Weather }
+import ./rules/helpers { hall_with, heating_of, span }
+
+pub fn open_hall(hall: Hall) -> BrowserTab {
+  tab = open_blank_tab()
+  tab.store(:local, "village-hall", json.encode(hall))
+  tab.visit("/")
+  tab
+}
+
+// A hall whose figures can be worked out by hand. It's 0° all week, and the only heat is on Monday
+// from 09:00 to 11:00. The 18 kW of radiators add a degree in their first five minutes, and never
+// reach the thermostat. Fuel is 10p a kWh and none is wasted, so an hour of heat costs £1.80.
+pub fn simple_hall() -> Hall {
+  toddlers = Booking { name: "Toddlers", day: :monday, span: span("10:00-11:00"), wanted: 9.0 }
+  Hall {
+    ..hall_with([toddlers]),
+    weather: Weather { night: 0, day: 0 },
+    fuel: hall.Fuel { price: 10.0, efficiency: 100 },
+    clips: heating_of([(:monday, span("09:00-11:00"))]),
+  }
+}
