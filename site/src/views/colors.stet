@@ -20,8 +20,8 @@ const by_degrees = [
 const by_hour = [
   stop(6.0, 22, 30, 62),
   stop(7.5, 196, 140, 140),
-  stop(9.0, 168, 203, 228),
-  stop(15.0, 160, 200, 232),
+  stop(9.0, 216, 228, 234),
+  stop(15.0, 208, 226, 238),
   stop(16.5, 226, 150, 116),
   stop(18.0, 22, 30, 62),
 ]

@@ -33,10 +33,7 @@ pub view Cutaway(at: Size, width: F64) {
     height={ground - eaves - wall}
     fill="rgb({air_color.red} {air_color.green} {air_color.blue})"
   />
-  <path
-    class="roof"
-    d="M-7 eaves={eaves}L{width / 2.0} {eaves - width * 0.19}L{width + 7.0} eaves={eaves}Z"
-  />
+  <path class="roof" d="M-7 {eaves}L{width / 2.0} {eaves - width * 0.19}L{width + 7.0} {eaves}Z"/>
   if at == 0 { <Bunting width={width} top={eaves + wall}/> }
   <text class="air-reading" x={width / 2.0} y="141">"{air}°"</text>
   <text class="wall-reading" x={width / 2.0} y="156">"walls {walls}°"</text>

@@ -77,7 +77,7 @@ view Sky(hour: F64, darkness: F64) {
 view Land(is_frosty: Bool, darkness: F64) {
   <g class="land" class.frosty={is_frosty} style.filter="brightness({1.0 - 0.62 * darkness})">
     <path class="far" d="M0 168Q110 128 250 160T560 158T820 150T1000 140V240H0Z"/>
-    <path class="church" d="M902 166V124l8-34 8 34v22h26l8 10v12Z"/>
+    <path class="church" d="M902 190V124l8-34 8 34v22h26l8 10v34Z"/>
     <path class="near" d="M0 190Q160 168 380 190T760 186T1000 176V240H0Z"/>
     <path
       class="tree"

@@ -1,5 +1,5 @@
 import test_tabs { css, open_tab, wait }
-import ./pages { open_hall, simple_hall }
+import ../pages { open_hall, simple_hall }
 
 with test_tabs
 
