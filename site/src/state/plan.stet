@@ -1,14 +1,11 @@
-// The hall, which is saved in the browser, and all that follows from it.
-import storage
-import ../rules/draft { draft }
-import ../rules/example
+// All that follows from the hall and its clips, including one that's being dragged.
 import ../rules/outlook { look_ahead }
 import ../rules/squeeze { propose }
+import ./saved
+import ./trimming
 
-live store = storage.slot("village-hall", example.village_hall())
-
-pub live hall = @store.value
-pub live clips = @hall.clips else draft(@hall)
+pub live hall = saved.hall
+pub live clips = trimming.clips
 pub live program = propose(@clips, @hall.timer)
 pub live by_clips = look_ahead(@hall, @clips)
 pub live by_timer = look_ahead(@hall, @program.heating())

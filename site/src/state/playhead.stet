@@ -31,6 +31,8 @@ pub fn scrub_to(chosen: Int) {
 
 pub fn toggle_playing() { @is_playing = not @is_playing }
 
+pub fn pause() { @is_playing = false }
+
 task play {
   run while @is_playing
 

@@ -2,10 +2,11 @@
 import icons { Icon }
 import widgets/tabs
 import ../rules/grouping
-import ../rules/week { Day, clock_text, day_minutes, tick_minutes }
+import ../rules/week { Day, clock_text, day_minutes, length_text, tick_minutes }
 import ../state/plan
 import ../state/playhead { Source }
 import ./bars { Bar, HeatStrip, percent }
+import ./clip_lane { ClipLane, ClipTools }
 import ./room_lane { RoomLane, RoomReadings }
 import ./scene { Scene }
 
@@ -14,10 +15,19 @@ pub view Timeline() {
     <Scene/>
     <DayTabs/>
     <tabs.Panel id="days" class="day">
+      <ClipTools/>
       <div class="tracks">
         <Track class="ruler-track">
           view head() { <PlayButton/> }
           <Ruler/>
+        </Track>
+        <Track>
+          view head() {
+            <strong>"My clips"</strong> <small>
+              {length_text(plan.clips.on(playhead.day).minutes())}
+            </small>
+          }
+          <ClipLane/>
         </Track>
         <Track>
           view head() { <strong>"Timer"</strong> <small>{sharing_days()}</small> }

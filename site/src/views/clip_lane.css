@@ -1,0 +1,46 @@
+.clip-lane { position: relative; height: 2.9rem; cursor: crosshair; outline: none; touch-action: none }
+
+.clip { top: 0.35rem; bottom: 0.35rem; border-radius: 6px; background: linear-gradient(#d9601f, #b8431a) }
+.clip.selected { z-index: 1; outline: 2px solid var(--foreground); outline-offset: 1px }
+
+.clip .body {
+  position: absolute;
+  inset: 0;
+  display: grid;
+  place-content: center;
+  width: 100%;
+  min-width: 0;
+  min-height: 0;
+  padding: 0;
+  background: none;
+  color: #fff;
+  font-size: 0.74rem;
+  font-weight: 600;
+  white-space: nowrap;
+  cursor: grab;
+  container-type: inline-size;
+}
+
+@container (max-width: 5.6rem) { .body span { display: none } }
+
+/* A handle reaches outside its clip, so that even a clip of five minutes can be held by each end. */
+.handle { position: absolute; top: 0; bottom: 0; width: calc(8px + min(9px, 30%)); cursor: ew-resize }
+.start { left: -8px }
+.finish { right: -8px }
+.handle::after { content: ""; position: absolute; top: 28%; bottom: 28%; width: 2px; border-radius: 1px; background: #ffe3c9 }
+.start::after { right: 3px }
+.finish::after { left: 3px }
+
+.tools { display: flex; flex-wrap: wrap; align-items: center; gap: 0.3rem 0.8rem; min-height: 2.9rem; padding: 0.35rem var(--margin); border-bottom: 1px solid var(--rule); font-size: 0.8rem }
+.nudger { display: flex; align-items: center }
+output { font-weight: 700; font-variant-numeric: tabular-nums }
+.follow { margin: 0 0 0 auto; font-size: inherit; font-weight: 400 }
+
+/* The row keeps its height when a clip is selected, so that the track doesn't move under a finger. */
+@media (max-width: 860px) {
+  .tools { display: grid; grid-template: 2.4rem 2.6rem / auto auto 1fr; gap: 0 0.4rem }
+  .tools > * { grid-row: 2; justify-self: start }
+  .tools > p { grid-column: 1 / -1 }
+  .tools > :first-child { grid-area: 1 / 1 }
+  .tools > .follow { grid-area: 1 / 2 / 2 / -1; justify-self: end }
+}

@@ -1,0 +1,128 @@
+// The track of heating clips, and the controls for the one that's selected.
+import icons { Icon }
+import ../rules/trim { Grip }
+import ../rules/week { Minute, Span, clock_text }
+import ../state/playhead
+import ../state/saved
+import ../state/trimming { Hold }
+import ./bars { Bar, minute_under }
+
+pub view ClipLane() {
+  // A press reaches the part of a clip that it's on, and then the lane, which knows the time there.
+  var pressed: Hold? = none
+  var pointer: Int? = none
+  live drag = if trimming.drag is some(it) and it.day == playhead.day { some(it) } else { none }
+
+  fn press(event: PointerEvent) {
+    hold = @pressed.take()
+    if event.button != 0 { return }
+    @pointer = event.id
+    playhead.pause()
+    trimming.begin(playhead.day, hold, minute_under(event))
+  }
+
+  <div
+    class="clip-lane"
+    id="clips"
+    tabindex="-1"
+    on.pointerdown={press(event)}
+    on.pointermove={if @pointer == event.id { trimming.move_to(minute_under(event)) }}
+    on.pointerup={if @pointer == event.id { trimming.let_go() }}
+    on.pointercancel={trimming.cancel()}
+  >
+    for at, clip in saved.clips.on(playhead.day).spans key at {
+      shown = if @drag is some(it) and it.hold?.clip == clip { it.span() else clip } else { clip }
+      <Clip clip={clip} shown={shown} on.press={@pressed = Hold { clip, grip: value }}/>
+    }
+    if @drag is some(it) and it.hold is none and it.span() is some(span) {
+      <Bar span={span} class="clip selected">
+        <span class="body"><span>{span.label()}</span></span>
+      </Bar>
+    }
+  </div>
+}
+
+view Clip(clip: Span, shown: Span, on.press: Grip) {
+  live is_selected = trimming.selected_on(playhead.day) == clip
+
+  <Bar span={shown} class="clip" class.selected={@is_selected}>
+    <button
+      class="plain body"
+      aria-label="Clip {shown.label()}"
+      aria-pressed={@is_selected}
+      on.pointerdown={on.press(:whole)}
+      on.focus={trimming.select(playhead.day, clip)}
+      on.keydown={use_key(event, clip)}
+    >
+      <span>{shown.label()}</span>
+    </button>
+    <span class="handle start" on.pointerdown={on.press(:start)}></span>
+    <span class="handle finish" on.pointerdown={on.press(:end)}></span>
+  </Bar>
+}
+
+fn use_key(event: KeyEvent, clip: Span) {
+  match event.key {
+    "ArrowLeft" => trimming.nudge(playhead.day, clip, :whole, -1)
+    "ArrowRight" => trimming.nudge(playhead.day, clip, :whole, 1)
+    "Delete" | "Backspace" => delete(clip)
+    "Enter" | " " => trimming.select(playhead.day, clip)
+    else => return
+  }
+
+  event.prevent_default()
+}
+
+// The focus moves off the clip, or a key that's held would go on to delete the next one.
+fn delete(clip: Span) {
+  trimming.delete(playhead.day, clip)
+  Window.focus("clips")
+}
+
+pub view ClipTools() {
+  <div class="tools">
+    <button class="small" on.click={trimming.add_at(playhead.day, playhead.minute)}>
+      <Icon name={icons.plus}/>"Add a clip"
+    </button>
+    if trimming.selected_on(playhead.day) is some(clip) {
+      shown = trimming.drag?.span() else clip
+      <Nudger label="On" clip={clip} grip={:start} minute={shown.start}/>
+      <Nudger label="Off" clip={clip} grip={:end} minute={shown.end}/>
+      <button class="ghost small" on.click={delete(clip)}>
+        <Icon name={icons.trash}/>"Delete clip"
+      </button>
+    } else {
+      <p class="muted">"Drag a clip's ends to trim it, or drag on its track to draw another."</p>
+    }
+    <label class="follow">
+      <input
+        type="checkbox"
+        role="switch"
+        checked={saved.hall.clips is none}
+        on.change={saved.follow_bookings(checked)}
+      />
+      "Clips follow the bookings"
+    </label>
+  </div>
+}
+
+view Nudger(label: Str, clip: Span, grip: Grip, minute: Minute) {
+  <div class="nudger">
+    <span class="muted">{label}</span>
+    <button
+      class="ghost icon small"
+      aria-label="{label} earlier"
+      on.click={trimming.nudge(playhead.day, clip, grip, -1)}
+    >
+      <Icon name={icons.chevron_left}/>
+    </button>
+    <output>{clock_text(minute)}</output>
+    <button
+      class="ghost icon small"
+      aria-label="{label} later"
+      on.click={trimming.nudge(playhead.day, clip, grip, 1)}
+    >
+      <Icon name={icons.chevron_right}/>
+    </button>
+  </div>
+}

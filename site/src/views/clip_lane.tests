@@ -1,0 +1,129 @@
+import test_tabs { BrowserTab, css, open_tab, wait }
+import ../pages { open_hall, simple_hall }
+
+with test_tabs
+
+fn clips(tab: BrowserTab) -> List<Text> {
+  List.filled_by(tab.count(css(".clip")), at => {
+    label = tab.attribute(css(".clip:nth-of-type({at + 1}) button"), "aria-label") else "new"
+    label.replace("Clip ", "")
+  })
+}
+
+fn point_at_hour(tab: BrowserTab, hour: F64) {
+  tab.point_at(css(".clip-lane"), tab.bounding_box(css(".clip-lane")).width * hour / 24.0, 20.0)
+}
+
+fn hold_and_move(tab: BrowserTab, from: F64, to: F64) {
+  point_at_hour(tab, from)
+  tab.pointer_down()
+  point_at_hour(tab, to)
+}
+
+fn drag(tab: BrowserTab, from: F64, to: F64) {
+  hold_and_move(tab, from, to)
+  tab.pointer_up()
+}
+
+test "a clip is trimmed by its ends, and moved by its middle" {
+  tab = open_hall(simple_hall())
+  drag(tab, 9.0, 7.5)
+  expect clips(tab) == ["07:30–11:00"]
+  drag(tab, 11.0, 12.0)
+  expect clips(tab) == ["07:30–12:00"]
+  drag(tab, 10.0, 23.0)
+  expect clips(tab) == ["19:30–24:00"]
+  tab.reload()
+  expect clips(tab) == ["19:30–24:00"]
+}
+
+test "the temperatures follow a drag, which is undone as one step" {
+  tab = open_hall(simple_hall())
+  tab.type("Playhead", "485")
+  hold_and_move(tab, 9.0, 8.5)
+  point_at_hour(tab, 8.0)
+  expect tab.texts(css(".reading.air")) == ["1.0° air"] and tab.is_disabled("Undo")
+  expect tab.texts(css(".nudger output")) == ["08:00", "11:00"]
+  tab.pointer_up()
+  tab.click("Undo")
+  expect clips(tab) == ["09:00–11:00"] and tab.is_disabled("Undo")
+  tab.press("ctrl+shift+z")
+  expect clips(tab) == ["08:00–11:00"]
+}
+
+test "dragging on the empty track draws a clip, and clips that meet are joined" {
+  tab = open_hall(simple_hall())
+  drag(tab, 16.0, 16.0)
+  expect clips(tab) == ["09:00–11:00"] and tab.is_disabled("Undo")
+  drag(tab, 16.0, 14.0)
+  expect clips(tab) == ["09:00–11:00", "14:00–16:00"]
+  drag(tab, 14.0, 10.0)
+  expect clips(tab) == ["09:00–16:00"] and tab.texts(css(".nudger output")) == ["09:00", "16:00"]
+}
+
+test "a drag that's interrupted changes nothing" {
+  tab = open_hall(simple_hall())
+  hold_and_move(tab, 9.0, 5.0)
+  tab.press("escape")
+  point_at_hour(tab, 4.0)
+  tab.pointer_up()
+  expect clips(tab) == ["09:00–11:00"] and tab.is_disabled("Undo")
+
+  drag(tab, 9.0, 8.0)
+  hold_and_move(tab, 8.0, 5.0)
+  tab.press("ctrl+z")
+  tab.pointer_up()
+  expect clips(tab) == ["09:00–11:00"]
+}
+
+test "a finger that's taken over by the browser changes nothing" {
+  tab = open_hall(simple_hall())
+  hour = tab.bounding_box(css(".clip-lane")).width / 24.0
+  tab.finger_down(css(".clip-lane"), 10.0 * hour, 20.0)
+  tab.finger_move(css(".clip-lane"), 13.0 * hour, 20.0)
+  expect clips(tab) == ["12:00–14:00"]
+  tab.cancel_touch()
+  expect clips(tab) == ["09:00–11:00"]
+}
+
+test "clips can be added, nudged and deleted without dragging" {
+  tab = open_hall(simple_hall())
+  tab.type("Playhead", "1440")
+  tab.click("Add a clip")
+  tab.click("On earlier")
+  tab.click("On earlier")
+  tab.click("Off later")
+  expect clips(tab) == ["09:00–11:00", "22:50–24:00"]
+
+  tab.press_in("Clip 09:00–11:00", "right")
+  tab.press("right")
+  expect clips(tab) == ["09:10–11:10", "22:50–24:00"]
+  tab.press("delete")
+  tab.press("delete")
+  expect clips(tab) == ["22:50–24:00"] and not tab.is_visible("Delete clip")
+
+  tab.click("Clip 22:50–24:00")
+  tab.click("Delete clip")
+  expect clips(tab).is_empty()
+}
+
+test "clips follow the bookings until one is trimmed" {
+  tab = open_hall(simple_hall())
+  tab.click("Clips follow the bookings")
+  expect clips(tab) == ["08:05–11:00"] and tab.count(css(".booking.cold")) == 0
+
+  // Only selecting a clip leaves it following.
+  tab.click("Clip 08:05–11:00")
+  expect tab.is_checked("Clips follow the bookings")
+  tab.click("Off later")
+  expect not tab.is_checked("Clips follow the bookings")
+}
+
+test "another tab's change is shown, and can't be undone from this one" {
+  tab = open_hall(simple_hall())
+  tab.press_in("Clip 09:00–11:00", "right")
+  other = open_tab("/")
+  other.press_in("Clip 09:05–11:05", "right")
+  wait(1s)
+  expect clips(tab) == ["09:10–11:10"] and tab.is_disabled("Undo")
+}
