@@ -4,6 +4,8 @@ import widgets/tooltips
 import ./state/saved
 import ./state/trimming
 import ./views/timeline { Timeline }
+import ./views/verdict { ColdList, Cost, Settings }
+import ./views/weather { WeatherSlider }
 
 type Shortcut = undo | redo | cancel_drag
 
@@ -32,7 +34,12 @@ view Page() {
       <h1>"Warming the Village Hall"</h1>
       <UndoButtons/>
     </header>
-    <main><Timeline/></main>
+    <main class="planning">
+      <Timeline/>
+      <aside class="panel" aria-label="Proposal">
+        <WeatherSlider/><Settings/><Cost/><ColdList/>
+      </aside>
+    </main>
     <tooltips.Tooltips/>
   </div>
 }

@@ -28,8 +28,11 @@ pub data Room {
 
 pub fn Room.model(self) -> Model { warm_ups.fit(@warm_ups, @walls) }
 
+pub const coldest_weather = -15
+pub const mildest_weather = 20
+
 // Every day of the week has this weather, in whole degrees.
-pub data Weather { night: Int, day: Int } where -15 <= night <= day <= 20
+pub data Weather { night: Int, day: Int } where coldest_weather <= night <= day <= mildest_weather
 
 pub data Fuel { price: Pence, efficiency: Percent }
 

@@ -1,4 +1,5 @@
 // The moment of the week that the timeline is showing.
+import ../rules/hall { Booking }
 import ../rules/week { Day, Minute, day_minutes, day_ticks, tick_at, tick_minutes, week_ticks }
 import ./plan
 
@@ -27,6 +28,12 @@ pub fn show_source(chosen: Source) { @source = chosen }
 pub fn scrub_to(chosen: Int) {
   @is_playing = false
   @minute = chosen.clamp(0, day_minutes) / tick_minutes * tick_minutes
+}
+
+// Goes to a booking's start, as the timer would heat it.
+pub fn show_booking(booking: Booking) {
+  (@day, @source) = (booking.day, :timer)
+  scrub_to(booking.span.start)
 }
 
 pub fn toggle_playing() { @is_playing = not @is_playing }

@@ -24,7 +24,6 @@ polyline.walls { stroke-width: 1.5; stroke-dasharray: 4 3 }
 }
 
 .booking.cold { background: var(--cold-wash); color: var(--cold) }
-.booking.cold b::after { content: " ❄︎" }
 .booking span { position: relative; z-index: 1 }
 @container (max-width: 2.4rem) { .booking span { font-size: 0 } .booking b { font-size: 0.62rem } }
 

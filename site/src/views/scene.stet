@@ -69,7 +69,7 @@ view Sky(hour: F64, darkness: F64) {
   <circle
     class={if @is_day { "sun" } else { "moon" }}
     cx={60.0 + 880.0 * @crossed}
-    cy={205.0 - 178.0 * (@crossed * pi).sin().abs().sqrt()}
+    cy={205.0 - 185.0 * (@crossed * pi).sin().abs().pow(0.25)}
     r="13"
   />
 }

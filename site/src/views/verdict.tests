@@ -1,0 +1,88 @@
+import test_tabs { BrowserTab, css }
+import ../pages { open_hall, simple_hall }
+import ../rules/hall { Booking, Hall }
+import ../rules/helpers { heating_of, span }
+
+with test_tabs
+
+// Two switch times make Monday and Wednesday share 09:00 to 11:30.
+fn squeezed_hall() -> Hall {
+  clips = heating_of([(:monday, span("09:00-11:00")), (:wednesday, span("10:30-11:20"))])
+  var hall = Hall { ..simple_hall(), clips }
+  hall.timer.capacity = 3
+  hall
+}
+
+fn cold_list(tab: BrowserTab) -> List<Text> {
+  tab.texts(css(".cold-list :is(h2, strong, small, li > p + p, .why)"))
+}
+
+test "the settings and the cost are the timer's" {
+  tab = open_hall(squeezed_hall())
+  expect tab.texts(css(".settings :is(dt, dd)"))
+    == ["Mon, Wed", "09:00–11:30", "Tue, Thu–Sun", "Off"]
+  expect tab.texts(css(".switch-times")) == ["2 of 3 switch times"]
+  expect tab.texts(css(".cost p"))
+    == ["£9.00 a week, estimated", "On for 5 h, using 90 kWh. Your clips alone would cost £5.10."]
+}
+
+test "a cold booking is listed until it's warmed up" {
+  tab = open_hall(simple_hall())
+  expect cold_list(tab) == [
+    "1 cold booking",
+    "Toddlers",
+    "Mon 10:00–11:00 · Main hall",
+    "On the timer, it starts at 7.2°. It's below 9° for about 40 min.",
+  ]
+
+  tab.click("Warm up Toddlers")
+  expect cold_list(tab) == ["Every booking is warm"]
+  expect tab.texts(css(".settings dd")) == ["08:00–11:00", "Off"]
+}
+
+test "a booking that starts warm is listed if it cools before the end" {
+  tab = open_hall(Hall { ..simple_hall(), clips: heating_of([(:monday, span("08:00-10:00"))]) })
+  expect cold_list(tab)[3]
+    == "On the timer, it starts at 9.6° and falls to 3.4°. It's below 9° for about 1 h."
+}
+
+test "a booking that more heat can't help says why" {
+  var hall = simple_hall()
+  toddlers = copy hall.rooms[0].bookings[0]
+  hall.rooms[0].bookings = [
+    Booking { ..toddlers, name: "Sauna", day: :friday, wanted: 21.0 },
+    Booking { ..toddlers, name: "Yoga", day: :thursday, wanted: 20.0 },
+  ]
+  tab = open_hall(hall)
+  expect tab.texts(css(".cold-list :is(h2, strong, .why)")) == [
+    "2 cold bookings",
+    "Yoga",
+    "Even 12 hours of heat beforehand isn't enough in this weather.",
+    "Sauna",
+    "The room's thermostat stops at 20°.",
+  ]
+
+  tab.click("Show Sauna")
+  expect tab.texts(css(".moment strong")) == ["Friday 10:00"]
+  expect tab.attribute("The timer", "aria-pressed") == "true"
+}
+
+test "a booking that only the timer's extra heat warms isn't listed" {
+  var hall = simple_hall()
+  hall.clips = heating_of([(:monday, span("09:00-11:00")), (:friday, span("07:00-08:00"))])
+  hall.timer.capacity = 2
+  tab = open_hall(hall)
+  expect cold_list(tab) == ["Every booking is warm"]
+  expect tab.is_visible(
+    "The timer's extra heat warms 1 booking that your clips alone would leave cold."
+  )
+}
+
+test "the weather changes who's cold, and an undo puts its slider back" {
+  tab = open_hall(simple_hall())
+  tab.type("Day temperature", "5")
+  tab.type("Night temperature", "5")
+  expect tab.is_visible("5° at night, 5° by day") and cold_list(tab) == ["Every booking is warm"]
+  tab.click("Undo")
+  expect tab.is_visible("0° at night, 5° by day") and tab.value("Night temperature") == "0"
+}
