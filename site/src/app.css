@@ -2,6 +2,8 @@
 
 header { display: flex; flex-wrap: wrap; align-items: center; gap: 0.3rem 1.5rem; padding: 0.7rem 0 }
 h1 { font-size: 1.6rem }
+.screens { margin: 0; border: 0; box-shadow: none }
+.screen { margin: 0; padding: 0 }
 .history { display: flex; margin-left: auto }
 
 .planning { display: grid; grid-template-columns: minmax(0, 1fr) 20rem; align-items: start; gap: 1rem }
@@ -14,5 +16,9 @@ aside > :global(section + section) { border-top: 1px solid var(--rule) }
 
 @media (max-width: 640px) {
   .page { padding-inline: 0.5rem }
+  header { column-gap: 0 }
   h1 { font-size: 1.25rem }
+  .screens { order: 1; width: 100% }
 }
+
+@media print { .screens, .history { display: none } }

@@ -1,11 +1,18 @@
 import icons { Icon }
 import widgets/shortcuts { Command }
+import widgets/tabs
 import widgets/tooltips
 import ./state/saved
 import ./state/trimming
 import ./views/timeline { Timeline }
+import ./views/timer_screen { TimerScreen }
 import ./views/verdict { ColdList, Cost, Settings }
 import ./views/weather { WeatherSlider }
+
+table Screen | label: Str {
+  timeline   | "Timeline"
+  timer      | "Timer"
+}
 
 type Shortcut = undo | redo | cancel_drag
 
@@ -25,6 +32,7 @@ fn run(shortcut: Shortcut) {
 
 view Page() {
   var listener = shortcuts.Listener()
+  var screen = Screen.timeline
 
   <div
     class="page"
@@ -32,15 +40,39 @@ view Page() {
   >
     <header>
       <h1>"Warming the Village Hall"</h1>
+      <tabs.Tabs
+        id="screens"
+        class="screens"
+        aria-label="Screens"
+        items={Screen.all}
+        selected={@screen}
+        on.select={@screen = value}
+      >
+        view label(item) { {item.label} }
+      </tabs.Tabs>
       <UndoButtons/>
     </header>
-    <main class="planning">
-      <Timeline/>
-      <aside class="panel" aria-label="Proposal">
-        <WeatherSlider/><Settings/><Cost/><ColdList/>
-      </aside>
+    <main>
+      <tabs.Panel id="screens" class="screen">
+        match @screen {
+          :timeline => <Planning/>
+          :timer => <TimerScreen on.show_timeline={@screen = :timeline}/>
+        }
+      </tabs.Panel>
     </main>
     <tooltips.Tooltips/>
+  </div>
+}
+
+view Planning() {
+  <div class="planning">
+    <Timeline/>
+    <aside class="panel" aria-label="Proposal">
+      <WeatherSlider/>
+      <Settings/>
+      <Cost/>
+      <ColdList on.show={Window.scroll_into_view("timeline")}/>
+    </aside>
   </div>
 }
 

@@ -1,6 +1,6 @@
 // What the page tests share.
 import json
-import test_tabs { BrowserTab, open_blank_tab }
+import test_tabs { BrowserTab, open_blank_tab, role }
 import ./rules/hall { Booking, Hall, Weather }
 import ./rules/helpers { hall_with, heating_of, span }
 
@@ -23,3 +23,5 @@ pub fn simple_hall() -> Hall {
     clips: heating_of([(:monday, span("09:00-11:00"))]),
   }
 }
+
+pub fn go_to(tab: BrowserTab, screen: Str) { tab.click(role(:tab, screen)) }

@@ -3,6 +3,8 @@ import ./cold { ColdBooking, find_cold, lists_just_the_cold }
 import ./forecast { Forecast, forecast }
 import ./hall { Fuel, Hall, Place }
 import ./schedule { Heating }
+import ./squeeze { propose }
+import ./timer { Capacity, Timer }
 
 pub data Outlook {
   heating: Heating,
@@ -32,4 +34,9 @@ pub fn pounds_text(pence: Int) -> Text {
   require pence >= 0
 
   "£{(pence / 100).with_commas()}.{(pence % 100).zero_pad(2)}"
+}
+
+// What the week would cost on a timer that's like this hall's, but holds this many switch times.
+pub fn cost_with(hall: Hall, clips: Heating, capacity: Capacity) -> Int {
+  look_ahead(hall, propose(clips, Timer { ..hall.timer, capacity }).heating()).pence
 }
