@@ -37,3 +37,9 @@ p { margin: 0 }
 }
 
 .padded { padding: 1rem 1.15rem }
+
+/* A heading with its buttons at the far end. */
+.titled { display: flex; flex-wrap: wrap; align-items: center; justify-content: space-between; gap: 0.5rem 1rem }
+
+.pair { display: grid; grid-template-columns: 1fr 1fr; align-items: start; gap: 0.75rem }
+.pair > label { margin: 0; min-width: 0 }

@@ -6,12 +6,12 @@ h1 { font-size: 1.6rem }
 .screen { margin: 0; padding: 0 }
 .history { display: flex; margin-left: auto }
 
-.planning { display: grid; grid-template-columns: minmax(0, 1fr) 20rem; align-items: start; gap: 1rem }
+.beside { display: grid; grid-template-columns: minmax(0, 1fr) 20rem; align-items: start; gap: 1rem }
 aside > :global(section) { padding: 0.85rem 1.1rem }
 aside > :global(section + section) { border-top: 1px solid var(--rule) }
 
 @media (max-width: 1100px) {
-  .planning { grid-template-columns: minmax(0, 1fr) }
+  .beside { grid-template-columns: minmax(0, 1fr) }
 }
 
 @media (max-width: 640px) {

@@ -4,6 +4,7 @@ import widgets/tabs
 import widgets/tooltips
 import ./state/saved
 import ./state/trimming
+import ./views/bookings { Bookings }
 import ./views/timeline { Timeline }
 import ./views/timer_screen { TimerScreen }
 import ./views/verdict { ColdList, Cost, Settings }
@@ -11,6 +12,7 @@ import ./views/weather { WeatherSlider }
 
 table Screen | label: Str {
   timeline   | "Timeline"
+  bookings   | "Bookings"
   timer      | "Timer"
 }
 
@@ -34,6 +36,11 @@ view Page() {
   var listener = shortcuts.Listener()
   var screen = Screen.timeline
 
+  fn show_timeline() {
+    @screen = :timeline
+    Window.scroll_into_view("screens")
+  }
+
   <div
     class="page"
     on.keydown={if @listener.press(event, commands) is some(shortcut) { run(shortcut) }}
@@ -55,8 +62,13 @@ view Page() {
     <main>
       <tabs.Panel id="screens" class="screen">
         match @screen {
-          :timeline => <Planning/>
-          :timer => <TimerScreen on.show_timeline={@screen = :timeline}/>
+          :timeline => <BesideProposal on.show_timeline={show_timeline()}>
+            <Timeline/>
+          </BesideProposal>
+          :bookings => <BesideProposal on.show_timeline={show_timeline()}>
+            <Bookings/>
+          </BesideProposal>
+          :timer => <TimerScreen on.show_timeline={show_timeline()}/>
         }
       </tabs.Panel>
     </main>
@@ -64,14 +76,14 @@ view Page() {
   </div>
 }
 
-view Planning() {
-  <div class="planning">
-    <Timeline/>
+view BesideProposal(children: view(), on.show_timeline) {
+  <div class="beside">
+    children()
     <aside class="panel" aria-label="Proposal">
       <WeatherSlider/>
       <Settings/>
       <Cost/>
-      <ColdList on.show={Window.scroll_into_view("timeline")}/>
+      <ColdList on.show={on.show_timeline()}/>
     </aside>
   </div>
 }

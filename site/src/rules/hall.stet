@@ -49,3 +49,11 @@ pub Hall is Json
 
 // Where a booking is kept: which room, and which of that room's bookings.
 pub data Place { room: Size, booking: Size }
+
+pub fn Hall.booking_at(self, place: Place) -> read Booking? {
+  (try @rooms.get(place.room)).bookings.get(place.booking)
+}
+
+pub fn Hall.remove_booking(edit self, place: Place) {
+  @rooms[place.room].bookings.remove(place.booking)
+}

@@ -11,7 +11,7 @@ import ./room_lane { RoomLane, RoomReadings }
 import ./scene { Scene }
 
 pub view Timeline() {
-  <section class="panel timeline" id="timeline" aria-label="Timeline">
+  <section class="panel timeline" aria-label="Timeline">
     <Scene/>
     <DayTabs/>
     <tabs.Panel id="days" class="day">

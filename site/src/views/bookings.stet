@@ -1,0 +1,127 @@
+// The week's bookings, with how warm each would be on the timer.
+import fields
+import icons { Icon }
+import extra/data_table
+import ../rules/hall { Place }
+import ../rules/heat { Degrees, degrees_text }
+import ../rules/week { tick_at }
+import ../state/plan
+import ../state/saved
+import ./booking_form { BookingForm }
+
+// `when` counts ticks from the start of the week, so that it sorts as the week goes.
+data Row {
+  place: Place,
+  name: Text,
+  when: Int,
+  room: Text,
+  wanted: Degrees,
+  at_start: Degrees,
+  times: Text,
+  is_cold: Bool,
+}
+
+Row is fields.Fields
+
+const columns = [
+  data_table.column("name", "Booking"),
+  data_table.column("when", "When"),
+  data_table.column("room", "Room"),
+  data_table.column("wanted", "Wants", numeric: true),
+  data_table.column("at_start", "Starts at", numeric: true),
+  data_table.column("is_cold", "On the timer"),
+  data_table.actions_column("Actions", width: 88),
+]
+
+fn list_rows() -> List<Row> {
+  var rows = List<Row>()
+  for room_at, room in plan.hall.rooms {
+    for at, booking in room.bookings {
+      place = Place { room: room_at, booking: at }
+      when = tick_at(booking.day, booking.span.start)
+      rows.push(Row {
+        place,
+        when,
+        name: booking.name,
+        room: room.name,
+        wanted: booking.wanted,
+        at_start: plan.by_timer.forecasts[room_at].air[when],
+        times: "{booking.day.short} {booking.span.label()}",
+        is_cold: plan.by_timer.is_cold(place),
+      })
+    }
+  }
+
+  rows
+}
+
+type Form = closed | adding | editing(Place)
+
+pub view Bookings() {
+  var form = Form.closed
+  live rows = list_rows()
+  live table = data_table.table(
+    @rows,
+    row => "{row.place.room}-{row.place.booking}",
+    columns,
+    default_sort: "when",
+    is_paged: false,
+  )
+
+  task close_stale_form {
+    restart on saved.outside_changes
+
+    @form = :closed
+  }
+
+  <section class="panel padded bookings">
+    <div class="titled">
+      <div>
+        <h2>"Bookings"</h2>
+        <p class="muted">"Who uses the hall in a usual week, and how warm they want it."</p>
+      </div>
+      <button class="primary" on.click={@form = :adding}>
+        <Icon name={icons.plus}/>"Add a booking"
+      </button>
+    </div>
+    <data_table.Table
+      table={@table}
+      label="Bookings"
+      empty="Nobody has booked yet. Add a booking to begin."
+    >
+      view cell(row, field) {
+        match field {
+          "when" => "{row.times}"
+          "wanted" => "{degrees_text(row.wanted)}"
+          "at_start" => "{row.at_start}°"
+          "is_cold" => <span class="verdict" class.cold={row.is_cold}>
+            if row.is_cold { "Cold" } else { "Warm" }
+          </span>
+          "actions" => <RowButtons row={row} on.edit={@form = :editing(row.place)}/>
+          else => "{@table.cell_text(row, field)}"
+        }
+      }
+    </data_table.Table>
+    match @form {
+      :closed => {}
+      :adding => <BookingForm place={none} on.close={@form = :closed}/>
+      :editing(place) => <BookingForm place={place} on.close={@form = :closed}/>
+    }
+  </section>
+}
+
+// The next row moves up under the pointer, so the second click of a double one mustn't delete it.
+view RowButtons(row: Row, on.edit) {
+  <span class="buttons">
+    <button class="ghost icon small" aria-label="Edit {row.name}, {row.times}" on.click={on.edit()}>
+      <Icon name={icons.pencil}/>
+    </button>
+    <button
+      class="ghost icon small"
+      aria-label="Delete {row.name}, {row.times}"
+      on.click={if event.click_count < 2 { saved.change(it => it.remove_booking(row.place)) }}
+    >
+      <Icon name={icons.trash}/>
+    </button>
+  </span>
+}
