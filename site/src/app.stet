@@ -5,6 +5,7 @@ import widgets/tooltips
 import ./state/saved
 import ./state/trimming
 import ./views/bookings { Bookings }
+import ./views/rooms { Rooms }
 import ./views/timeline { Timeline }
 import ./views/timer_screen { TimerScreen }
 import ./views/verdict { ColdList, Cost, Settings }
@@ -13,6 +14,7 @@ import ./views/weather { WeatherSlider }
 table Screen | label: Str {
   timeline   | "Timeline"
   bookings   | "Bookings"
+  rooms      | "Rooms"
   timer      | "Timer"
 }
 
@@ -68,6 +70,7 @@ view Page() {
           :bookings => <BesideProposal on.show_timeline={show_timeline()}>
             <Bookings/>
           </BesideProposal>
+          :rooms => <BesideProposal on.show_timeline={show_timeline()}><Rooms/></BesideProposal>
           :timer => <TimerScreen on.show_timeline={show_timeline()}/>
         }
       </tabs.Panel>

@@ -1,8 +1,8 @@
 import unicode
-import widgets/dialog
 import ../rules/hall { Booking, Comfort, Place }
 import ../rules/week { Day, Span, explain, field_text, read_span }
 import ../state/saved
+import ./form_dialog { FormDialog }
 
 const blank = Booking {
   name: "",
@@ -47,36 +47,31 @@ pub view BookingForm(place: Place?, on.close) {
     on.close()
   }
 
-  <dialog.Dialog aria-label="Booking" on.close={on.close()}>
-    <form on.submit={save()}>
-      <h2>
-        if place is none { "Add a booking" } else { "Edit the booking" }
-      </h2>
-      <label>"Name" <input autofocus maxlength="60" value={edit @name}/></label>
-      <fieldset>
-        <legend>"Days"</legend>
-        <div class="days">
-          for at, day in Day.all key day {
-            <label><input type="checkbox" checked={edit @days[at]}/>{day.short}</label>
-          }
-        </div>
-      </fieldset>
-      <div class="pair">
-        <label>"From" <input type="time" value={edit @start}/></label>
-        <label>"Until" <input type="time" value={edit @end}/></label>
-        <label>
-          "Room"
-          <select value={edit @room}>
-            for at, choice in saved.hall.rooms key at { <option value={at}>{choice.name}</option> }
-          </select>
-        </label>
-        <label>"Wants (°C)" <input inputmode="decimal" value={edit @wanted}/></label>
+  <FormDialog
+    title={if place is none { "Add a booking" } else { "Edit the booking" }}
+    problem={@problem}
+    on.save={save()}
+    on.close={on.close()}
+  >
+    <label>"Name" <input autofocus maxlength="60" value={edit @name}/></label>
+    <fieldset>
+      <legend>"Days"</legend>
+      <div class="days">
+        for at, day in Day.all key day {
+          <label><input type="checkbox" checked={edit @days[at]}/>{day.short}</label>
+        }
       </div>
-      if @problem is some(message) { <p class="alert danger" role="alert">{message}</p> }
-      <footer>
-        <button type="button" on.click={on.close()}>"Cancel"</button>
-        <button class="primary">"Save"</button>
-      </footer>
-    </form>
-  </dialog.Dialog>
+    </fieldset>
+    <div class="pair">
+      <label>"From" <input type="time" value={edit @start}/></label>
+      <label>"Until" <input type="time" value={edit @end}/></label>
+      <label>
+        "Room"
+        <select value={edit @room}>
+          for at, choice in saved.hall.rooms key at { <option value={at}>{choice.name}</option> }
+        </select>
+      </label>
+      <label>"Wants (°C)" <input inputmode="decimal" value={edit @wanted}/></label>
+    </div>
+  </FormDialog>
 }

@@ -1,0 +1,16 @@
+import widgets/dialog
+
+// A form in a dialog, with what's wrong with it shown above its buttons.
+pub view FormDialog(title: Str, problem: Text?, children: view(), on.save, on.close) {
+  <dialog.Dialog aria-label={title} on.close={on.close()}>
+    <form on.submit={on.save()}>
+      <h2>{title}</h2>
+      children()
+      if problem is some(message) { <p class="alert danger" role="alert">{message}</p> }
+      <footer>
+        <button type="button" on.click={on.close()}>"Cancel"</button>
+        <button class="primary">"Save"</button>
+      </footer>
+    </form>
+  </dialog.Dialog>
+}
