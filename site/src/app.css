@@ -4,7 +4,9 @@ header { display: flex; flex-wrap: wrap; align-items: center; gap: 0.3rem 1.5rem
 h1 { font-size: 1.6rem }
 .screens { margin: 0; border: 0; box-shadow: none }
 .screen { margin: 0; padding: 0 }
-.history { display: flex; margin-left: auto }
+.actions { display: flex; align-items: center; gap: 0.6rem; margin-left: auto }
+.history { display: flex }
+.alert { margin-bottom: 1rem }
 
 .beside { display: grid; grid-template-columns: minmax(0, 1fr) 20rem; align-items: start; gap: 1rem }
 aside > :global(section) { padding: 0.85rem 1.1rem }
@@ -21,4 +23,4 @@ aside > :global(section + section) { border-top: 1px solid var(--rule) }
   .screens { order: 1; width: 100% }
 }
 
-@media print { .screens, .history { display: none } }
+@media print { .screens, .actions { display: none } }

@@ -1,4 +1,5 @@
 import icons { Icon }
+import site
 import widgets/shortcuts { Command }
 import widgets/tabs
 import widgets/tooltips
@@ -6,10 +7,14 @@ import ./state/saved
 import ./state/trimming
 import ./views/bookings { Bookings }
 import ./views/rooms { Rooms }
+import ./views/start_over { StartOver }
 import ./views/timeline { Timeline }
 import ./views/timer_screen { TimerScreen }
 import ./views/verdict { ColdList, Cost, Settings }
 import ./views/weather { WeatherSlider }
+
+// The page works from any folder of a site.
+const config = site.Config { base: "./" }
 
 table Screen | label: Str {
   timeline   | "Timeline"
@@ -59,9 +64,14 @@ view Page() {
       >
         view label(item) { {item.label} }
       </tabs.Tabs>
-      <UndoButtons/>
+      <div class="actions"><StartOver on.start_empty={@screen = :rooms}/><UndoButtons/></div>
     </header>
     <main>
+      if saved.is_unreadable {
+        <p class="alert warning" role="alert">
+          "The hall that was saved in this browser couldn't be read, so this is the example."
+        </p>
+      }
       <tabs.Panel id="screens" class="screen">
         match @screen {
           :timeline => <BesideProposal on.show_timeline={show_timeline()}>

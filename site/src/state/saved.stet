@@ -24,6 +24,7 @@ fn hear_other_tab() {
 
 pub live hall = @store.value
 pub live clips = @hall.clips else draft(@hall)
+pub live is_unreadable = @store.is_unreadable
 pub live can_undo = @history.can_undo()
 pub live can_redo = @history.can_redo()
 

@@ -1,0 +1,72 @@
+import test_tabs { css, open_blank_tab, open_tab }
+import ./pages { go_to, open_hall, simple_hall }
+
+with test_tabs
+
+test "a first visit shows the example, with one booking to put right" {
+  tab = open_tab("/")
+  expect tab.is_visible("1 cold booking") and tab.count(css(".visitors.shivering")) == 1
+  tab.click("Warm up Toddler group")
+  expect tab.is_visible("Every booking is warm") and tab.count(css(".visitors.shivering")) == 0
+}
+
+test "an empty hall starts at its rooms, needs no heat, and can be undone" {
+  tab = open_tab("/")
+  tab.click("Start your own")
+  tab.click("Start an empty hall")
+  expect tab.is_visible("Rooms and warm-ups") and tab.is_visible("No bookings yet")
+  expect tab.texts(css(".settings :is(dt, dd), .figure strong")) == ["Every day", "Off", "£0.00"]
+  go_to(tab, "Timer")
+  expect tab.texts(css("figcaption > *")) == ["Every day", "Off all day"]
+  go_to(tab, "Timeline")
+  expect tab.is_checked("Clips follow the bookings")
+  tab.click("Undo")
+  expect tab.count(css(".room-lane")) == 3
+}
+
+test "the example can be loaded again" {
+  tab = open_hall(simple_hall())
+  tab.click("Start over")
+  tab.click("Cancel")
+  expect tab.count(css(".room-lane")) == 1
+  tab.click("Start over")
+  tab.click("Load the example")
+  expect tab.count(css(".room-lane")) == 3
+}
+
+test "a damaged save is reported" {
+  tab = open_blank_tab()
+  tab.store(:local, "village-hall", `{"rooms": []}`)
+  tab.visit("/")
+  expect tab.has_text(css(".alert"), "couldn't be read") and tab.count(css(".room-lane")) == 3
+}
+
+test "a change that can't be saved is reported" {
+  tab = open_hall(simple_hall())
+  tab.set_storage_full(true)
+  tab.click("Warm up Toddlers")
+  expect tab.is_visible("Your changes couldn't be saved on this device.")
+  expect tab.is_visible("Every booking is warm")
+}
+
+test "every screen fits a phone" {
+  tab = open_tab("/")
+  tab.resize(360, 740)
+  for screen in ["Bookings", "Rooms", "Timer", "Timeline"] {
+    go_to(tab, screen)
+    expect not tab.overflows_horizontally(css("html"))
+  }
+
+  // Selecting a clip mustn't move the track from under a finger.
+  before = tab.bounding_box(css(".clip-lane")).y
+  tab.focus("Clip 07:40–11:30")
+  expect tab.is_visible("Delete clip") and tab.bounding_box(css(".clip-lane")).y == before
+  expect not tab.overflows_horizontally(css(".tools"))
+}
+
+test "no series of steps breaks the page" {
+  set_time_limit(3m)
+  tab = open_tab("/")
+  go_to(tab, each("Timeline", "Bookings", "Rooms", "Timer"))
+  tab.run_random_steps(40)
+}
