@@ -24,7 +24,7 @@
     -45deg, var(--extra-heat) 0 3px, color-mix(in srgb, var(--extra-heat) 40%, transparent) 3px 6px);
 }
 
-html, body { background: var(--paper) }
+@media screen { html, body { background: var(--paper) } }
 h1, h2, h3 { font-family: var(--font-heading); margin: 0; letter-spacing: 0 }
 h2 { font-size: 1.25rem }
 p { margin: 0 }

@@ -16,10 +16,17 @@ aside > :global(section + section) { border-top: 1px solid var(--rule) }
   .beside { grid-template-columns: minmax(0, 1fr) }
 }
 
+@media (640px < width <= 1100px) {
+  aside { display: grid; grid-template: auto 1fr / repeat(3, minmax(0, 1fr)); grid-auto-flow: column }
+  aside > :global(.settings), aside > :global(.cold-list) { grid-row: span 2; border-top: 0; border-left: 1px solid var(--rule) }
+  aside > :global(.cost) { grid-area: 2 / 1 }
+}
+
 @media (max-width: 640px) {
   .page { padding-inline: 0.5rem }
   header { column-gap: 0 }
-  h1 { font-size: 1.25rem }
+  h1 { flex: 1; padding-right: 1rem; font-size: 1.15rem; line-height: 1.1 }
+  .actions { gap: 0.1rem }
   .screens { order: 1; width: 100% }
 }
 

@@ -14,9 +14,11 @@ pub fn empty_hall() -> Hall {
   }
 }
 
+pub const village_hall = make_village_hall()
+
 // The toddler group asks for a warmer room after the clips are made, so that a first visit has a
 // cold booking to put right.
-pub fn village_hall() -> Hall {
+fn make_village_hall() -> Hall {
   var hall = Hall { ..empty_hall(), rooms: [main_hall(), committee_room(), kitchen()] }
   hall.clips = draft(hall)
   hall.rooms[0].bookings[0].wanted = 19.0

@@ -13,7 +13,7 @@ test "the bill is for every room's radiators, and for what the boiler wastes" {
 }
 
 test "the example has one cold booking" {
-  hall = example.village_hall()
+  hall = example.village_hall
   outlook = look_ahead(hall, hall.clips else panic("the example's clips are trimmed"))
   expect outlook.cold.map(entry => entry.booking.name) == ["Toddler group"]
 }

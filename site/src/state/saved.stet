@@ -13,8 +13,7 @@ var is_sliding = false
 // A form that's open has to close when this goes up, since what it's editing may have moved.
 pub var outside_changes = 0
 
-live store =
-  storage.slot("village-hall", example.village_hall(), on.outside_change: hear_other_tab())
+live store = storage.slot("village-hall", example.village_hall, on.outside_change: hear_other_tab())
 
 // An undo after another tab's change would wipe that change out.
 fn hear_other_tab() {

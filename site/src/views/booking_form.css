@@ -1,2 +1,2 @@
-.days { display: flex; flex-wrap: wrap; gap: 0.4rem 0.8rem }
-.days label { margin: 0; gap: 0.3rem }
+.days { display: grid; grid-template-columns: repeat(7, 1fr) }
+.days label { display: grid; grid-template-columns: 1fr; justify-items: center; gap: 0.15rem; margin: 0 }

@@ -9,11 +9,11 @@ import ../state/plan
 import ../state/saved
 import ./booking_form { BookingForm }
 
-// `when` counts ticks from the start of the week, so that it sorts as the week goes.
+// `when` is never shown. It's the tick of the week, padded so that it sorts as the week goes.
 data Row {
   place: Place,
   name: Text,
-  when: Int,
+  when: Text,
   room: Text,
   wanted: Degrees,
   at_start: Degrees,
@@ -25,11 +25,11 @@ Row is fields.Fields
 
 const columns = [
   data_table.column("name", "Booking"),
-  data_table.column("when", "When"),
-  data_table.column("room", "Room"),
-  data_table.column("wanted", "Wants", numeric: true),
-  data_table.column("at_start", "Starts at", numeric: true),
-  data_table.column("is_cold", "On the timer"),
+  data_table.column("when", "When", width: 150),
+  data_table.column("room", "Room", width: 150),
+  data_table.column("wanted", "Wants", width: 80, numeric: true),
+  data_table.column("at_start", "On arrival", width: 110, numeric: true),
+  data_table.column("is_cold", "Verdict", width: 130),
   data_table.actions_column("Actions", width: 88),
 ]
 
@@ -38,14 +38,14 @@ fn list_rows() -> List<Row> {
   for room_at, room in plan.hall.rooms {
     for at, booking in room.bookings {
       place = Place { room: room_at, booking: at }
-      when = tick_at(booking.day, booking.span.start)
+      start = tick_at(booking.day, booking.span.start)
       rows.push(Row {
         place,
-        when,
+        when: start.zero_pad(4),
         name: booking.name,
         room: room.name,
         wanted: booking.wanted,
-        at_start: plan.by_timer.forecasts[room_at].air[when],
+        at_start: plan.by_timer.forecasts[room_at].air[start],
         times: "{booking.day.short} {booking.span.label()}",
         is_cold: plan.by_timer.is_cold(place),
       })
@@ -78,7 +78,9 @@ pub view Bookings() {
     <div class="titled">
       <div>
         <h2>"Bookings"</h2>
-        <p class="muted">"Who uses the hall in a usual week, and how warm they want it."</p>
+        <p class="muted">
+          "Who uses the hall in a usual week, and how warm the timer would have it."
+        </p>
       </div>
       <button class="primary" on.click={@form = :adding}>
         <Icon name={icons.plus}/>"Add a booking"

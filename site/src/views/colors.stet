@@ -19,7 +19,7 @@ const by_degrees = [
 
 const by_hour = [
   stop(6.0, 22, 30, 62),
-  stop(7.5, 196, 140, 140),
+  stop(7.5, 232, 184, 160),
   stop(9.0, 216, 228, 234),
   stop(15.0, 208, 226, 238),
   stop(16.5, 226, 150, 116),

@@ -23,7 +23,7 @@ polyline.walls { stroke-width: 1.5; stroke-dasharray: 4 3 }
   container-type: inline-size;
 }
 
-.booking.cold { background: var(--cold-wash); color: var(--cold) }
+.booking.cold { border-top-style: dotted; background: var(--cold-wash); color: var(--cold) }
 .booking span { position: relative; z-index: 1 }
 @container (max-width: 2.4rem) { .booking span { font-size: 0 } .booking b { font-size: 0.62rem } }
 

@@ -48,7 +48,7 @@
   .days :global([role=tab]) { padding-inline: 0.25rem; font-size: 0.78rem }
   .tracks { padding-left: var(--margin) }
   .track { grid-template-columns: minmax(0, 1fr) }
-  .head { display: flex; align-items: baseline; gap: 0.5rem; padding: 0.35rem 0 0 }
+  .head { position: relative; z-index: 1; background: var(--panel); display: flex; align-items: baseline; gap: 0.5rem; padding: 0.35rem 0 0 }
   .ruler-track { height: auto }
   .hours { height: 2.4rem; font-size: 0.62rem }
   .overlay { inset: 4.2rem var(--margin) 0 }

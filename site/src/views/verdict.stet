@@ -13,6 +13,7 @@ import ../state/saved
 pub view Settings() {
   <section class="settings">
     <h2>"Set the timer to"</h2>
+    <p class="muted">"These few times cover all of the week's clips."</p>
     <dl>
       for at, group in plan.program.groups key at {
         <div>

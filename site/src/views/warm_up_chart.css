@@ -1,4 +1,4 @@
-svg { width: 100%; max-width: 26rem }
+svg { overflow: visible; width: 100%; max-width: 26rem }
 polyline { fill: none; stroke-linecap: round; stroke-linejoin: round }
 .air { stroke: var(--heat); stroke-width: 2 }
 .walls { stroke: var(--wall); stroke-width: 1.5; stroke-dasharray: 4 4 }

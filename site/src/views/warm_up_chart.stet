@@ -59,7 +59,7 @@ pub view WarmUpChart(room: Room) {
     for at, warm_up in room.warm_ups key at {
       (x, y) = (@axes.x(warm_up.minutes), @axes.y(to_float(warm_up.to)))
       <circle cx={x} cy={y} r="4"/>
-      <text class="seen" x={x} y={y + 16.0}>{degrees_text(warm_up.to)}</text>
+      <text class="seen" x={x} y={y - 8.0}>{degrees_text(warm_up.to)}</text>
     }
   </svg>
 }

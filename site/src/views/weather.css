@@ -1,2 +1,2 @@
 .weather { display: grid; gap: 0.3rem }
-p { display: flex; justify-content: space-between; font-variant-numeric: tabular-nums }
+p { display: flex; flex-wrap: wrap; column-gap: 0.5rem; justify-content: space-between; font-variant-numeric: tabular-nums }
