@@ -43,6 +43,13 @@ view Page() {
   var listener = shortcuts.Listener()
   var screen = Screen.timeline
 
+  // A drag would never hear that it was let go, once its track has gone.
+  task end_drag {
+    restart on @screen
+
+    trimming.cancel()
+  }
+
   fn show_timeline() {
     @screen = :timeline
     Window.scroll_into_view("screens")

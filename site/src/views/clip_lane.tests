@@ -1,4 +1,4 @@
-import test_tabs { BrowserTab, css, open_tab, wait }
+import test_tabs { BrowserTab, css, open_tab, role, wait }
 import ../pages { open_hall, simple_hall }
 
 with test_tabs
@@ -126,4 +126,13 @@ test "another tab's change is shown, and can't be undone from this one" {
   other.press_in("Clip 09:05–11:05", "right")
   wait(1s)
   expect clips(tab) == ["09:10–11:10"] and tab.is_disabled("Undo")
+}
+
+test "leaving the timeline in the middle of a drag leaves the saved clips in force" {
+  tab = open_hall(simple_hall())
+  hold_and_move(tab, 9.0, 5.0)
+  expect tab.texts(css(".figure strong")) == ["£10.80"]
+  tab.press_in(role(:tab, "Timeline"), "end")
+  tab.pointer_up()
+  expect tab.is_visible("Timer card") and tab.texts(css(".figure strong")) == ["£3.60"]
 }
