@@ -52,6 +52,7 @@ pub view Cost() {
 
 pub view ColdList(on.show) {
   live cold = plan.by_timer.cold
+  live guessed = plan.hall.rooms.filter(room => room.warm_ups.is_empty()).map(room => room.name)
   live rescued = plan.by_clips.cold.count(entry => not plan.by_timer.is_cold(entry.place))
 
   <section class="cold-list" id="cold-list" tabindex="-1">
@@ -66,6 +67,11 @@ pub view ColdList(on.show) {
       <ul>
         for entry in @cold key entry.place { <ColdEntry entry={entry} on.show={on.show()}/> }
       </ul>
+    }
+    if not @guessed.is_empty() {
+      <p class="muted guess">
+        "This is only a guess until you add a warm-up for {@guessed.join(", ")}."
+      </p>
     }
     if @rescued > 0 {
       <p class="muted rescued">

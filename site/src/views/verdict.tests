@@ -1,7 +1,8 @@
 import test_tabs { BrowserTab, css }
 import ../pages { open_hall, simple_hall }
-import ../rules/hall { Booking, Hall }
+import ../rules/hall { Booking, Hall, Room }
 import ../rules/helpers { heating_of, span }
+import ../rules/warm_ups { WarmUp }
 
 with test_tabs
 
@@ -85,4 +86,12 @@ test "the weather changes who's cold, and an undo puts its slider back" {
   expect tab.is_visible("5° at night, 5° by day") and cold_list(tab) == ["Every booking is warm"]
   tab.click("Undo")
   expect tab.is_visible("0° at night, 5° by day") and tab.value("Night temperature") == "0"
+}
+
+test "the verdict says which rooms have no warm-up behind it" {
+  var hall = simple_hall()
+  watched = WarmUp { outside: 0.0, from: 0.0, to: 9.0, minutes: 60 }
+  hall.rooms.push(Room { ..hall.rooms[0], name: "Stage", warm_ups: [watched] })
+  tab = open_hall(hall)
+  expect tab.texts(css(".guess")) == ["This is only a guess until you add a warm-up for Main hall."]
 }
