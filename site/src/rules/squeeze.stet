@@ -34,6 +34,11 @@ pub fn propose(clips: Heating, timer: Timer) -> Program {
   best
 }
 
+// The squeeze never takes heat away: at any minute when a clip is on, so is the timer.
+pub proof fn keeps_the_heat_on(clips: Heating, timer: Timer, day: Day, minute: Int) {
+  claim if clips.on(day).is_on(minute) { propose(clips, timer).heating().on(day).is_on(minute) }
+}
+
 // Of two programs that heat for as long, the better is the one that's less trouble to set.
 fn rank(program: Program) -> (Int, Int, Int) {
   minutes = program.groups.sum(group => group.days.size * group.schedule.minutes())
