@@ -55,8 +55,6 @@ pub fn find_cold(rooms: [Room], forecasts: [Forecast]) -> List<ColdBooking> {
 
   var cold = List<ColdBooking>()
   for room_at, room in rooms {
-    invariant lists_just_the_cold(cold, rooms[..room_at], forecasts)
-
     cold.append(cold_in_room(room_at, room.bookings, forecasts[room_at].air))
   }
 

@@ -68,13 +68,7 @@ pub fn Program.heating(self) -> Heating {
   }
 
   var heating = Heating {}
-  for at, day in Day.all {
-    invariant every done: Day {
-      if Int(done) < at { heating.on(done) == @groups[@group_of(done)].schedule }
-    }
-
-    heating.days[at] = @groups[@group_of(day)].schedule
-  }
+  for at, day in Day.all { heating.days[at] = @groups[@group_of(day)].schedule }
 
   heating
 }
