@@ -1,8 +1,9 @@
 // What the page tests share.
 import json
 import test_tabs { BrowserTab, open_blank_tab, role }
-import ./rules/hall { Booking, Hall, Weather }
+import ./rules/hall { Booking, Hall, Room, Weather }
 import ./rules/helpers { hall_with, heating_of, span }
+import ./rules/warm_ups { WarmUp }
 
 pub fn open_hall(hall: Hall) -> BrowserTab {
   tab = open_blank_tab()
@@ -22,6 +23,14 @@ pub fn simple_hall() -> Hall {
     fuel: hall.Fuel { price: 10.0, efficiency: 100 },
     clips: heating_of([(:monday, span("09:00-11:00"))]),
   }
+}
+
+// The simple hall with a quicker room beside it, which reaches 15° in its first hour.
+pub fn hall_with_stage() -> Hall {
+  var hall = simple_hall()
+  warm_up = WarmUp { outside: 0.0, from: 0.0, to: 15.0, minutes: 60 }
+  hall.rooms.push(Room { ..hall.rooms[0], name: "Stage", warm_ups: [warm_up], bookings: [] })
+  hall
 }
 
 pub fn go_to(tab: BrowserTab, screen: Str) { tab.click(role(:tab, screen)) }

@@ -1,5 +1,5 @@
 import test_tabs { css, open_tab, wait }
-import ../pages { open_hall, simple_hall }
+import ../pages { hall_with_stage, open_hall, simple_hall }
 
 with test_tabs
 
@@ -36,4 +36,10 @@ test "playing runs on past midnight, until it's paused or scrubbed" {
   tab.type("Playhead", "600")
   wait(1s)
   expect tab.texts(css(".moment strong")) == ["Tuesday 10:00"]
+}
+
+test "each room of the picture has its own temperature" {
+  tab = open_hall(hall_with_stage())
+  tab.type("Playhead", "600")
+  expect tab.texts(css(".air-reading, .scene .name")) == ["7.2°", "Main hall", "15.0°", "Stage"]
 }

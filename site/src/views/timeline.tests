@@ -1,5 +1,5 @@
 import test_tabs { css }
-import ../pages { open_hall, simple_hall }
+import ../pages { hall_with_stage, open_hall, simple_hall }
 import ../rules/helpers { span }
 
 with test_tabs
@@ -21,7 +21,9 @@ test "a room's track draws the day's air and walls" {
   tab.type("Playhead", "550")
   expect tab.texts(css(".reading")) == ["1.9° air", "0.0° walls"]
 
+  expect points(tab, "walls")[132] != "132,92"
   tab.click(css("[role=tab]", text: "Sun"))
+  expect points(tab, "walls")[132] == "132,92"
   expect points(tab, "air")[110] == "110,92" and tab.count(css(".booking")) == 0
   expect tab.texts(css(".reading")) == ["0.0° air", "0.0° walls"]
 }
@@ -61,4 +63,18 @@ test "dragging across a room scrubs, and stops when the pointer is let go" {
   tab.pointer_up()
   tab.point_at(lane, width / 8.0, 10.0)
   expect tab.texts(css(".moment strong")) == ["Monday 12:00"]
+}
+
+test "each track follows its own room" {
+  tab = open_hall(hall_with_stage())
+  tab.type("Playhead", "600")
+  expect tab.texts(css(".reading.air")) == ["7.2° air", "15.0° air"]
+  stage = tab.attribute(css(".room-track + .room-track polyline.air"), "points") else ""
+  expect stage.contains(" 120,32 ")
+}
+
+test "each day's tab has a strip of its own heating" {
+  tab = open_hall(simple_hall())
+  expect tab.count(css(".days .bar")) == 2
+  expect tab.count(css(".days [role=tab]:first-child :is(.asked, .extra)")) == 2
 }

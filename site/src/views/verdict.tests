@@ -1,8 +1,7 @@
 import test_tabs { BrowserTab, css }
-import ../pages { open_hall, simple_hall }
-import ../rules/hall { Booking, Hall, Room }
+import ../pages { go_to, hall_with_stage, open_hall, simple_hall }
+import ../rules/hall { Booking, Hall }
 import ../rules/helpers { heating_of, span }
-import ../rules/warm_ups { WarmUp }
 
 with test_tabs
 
@@ -77,6 +76,8 @@ test "a booking that only the timer's extra heat warms isn't listed" {
   expect tab.is_visible(
     "The timer's extra heat warms 1 booking that your clips alone would leave cold."
   )
+  go_to(tab, "Bookings")
+  expect tab.texts(css("td .verdict")) == ["Warm"]
 }
 
 test "the weather changes who's cold, and an undo puts its slider back" {
@@ -89,9 +90,36 @@ test "the weather changes who's cold, and an undo puts its slider back" {
 }
 
 test "the verdict says which rooms have no warm-up behind it" {
-  var hall = simple_hall()
-  watched = WarmUp { outside: 0.0, from: 0.0, to: 9.0, minutes: 60 }
-  hall.rooms.push(Room { ..hall.rooms[0], name: "Stage", warm_ups: [watched] })
-  tab = open_hall(hall)
+  tab = open_hall(hall_with_stage())
   expect tab.texts(css(".guess")) == ["This is only a guess until you add a warm-up for Main hall."]
+}
+
+test "warming a booking up goes by its own room" {
+  var hall = hall_with_stage()
+  hall.rooms[0].bookings = []
+  hall.rooms[1].bookings = [
+    Booking { name: "Band", day: :friday, span: span("19:00-20:00"), wanted: 14.5 },
+  ]
+  tab = open_hall(hall)
+  tab.click("Warm up Band")
+  expect tab.texts(css(".settings dd")) == ["09:00–11:00", "Off", "18:00–20:00"]
+}
+
+test "one pull of the weather's slider is one step to undo" {
+  tab = open_hall(simple_hall())
+  slider = css(".weather [role=group]")
+  box = tab.bounding_box(slider)
+
+  // Both thumbs are at 0°, which is 15 of the slider's 35 degrees along, and each is 16px wide.
+  degree = (box.width - 32.0) / 35.0
+  tab.point_at(slider, 24.0 + 15.0 * degree, box.height / 2.0)
+  tab.pointer_down()
+  for along in [18.0, 21.0, 24.0] {
+    tab.point_at(slider, 24.0 + along * degree, box.height / 2.0)
+  }
+
+  tab.pointer_up()
+  expect tab.is_visible("0° at night, 9° by day")
+  tab.click("Undo")
+  expect tab.is_visible("0° at night, 0° by day") and tab.is_disabled("Undo")
 }
