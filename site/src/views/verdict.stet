@@ -70,7 +70,7 @@ pub view ColdList(on.show) {
     }
     if not @guessed.is_empty() {
       <p class="muted guess">
-        "This is only a guess until you add a warm-up for {@guessed.join(", ")}."
+        "The forecast is only a guess until you add a warm-up for {@guessed.join(", ")}."
       </p>
     }
     if @rescued > 0 {

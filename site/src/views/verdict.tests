@@ -91,7 +91,8 @@ test "the weather changes who's cold, and an undo puts its slider back" {
 
 test "the verdict says which rooms have no warm-up behind it" {
   tab = open_hall(hall_with_stage())
-  expect tab.texts(css(".guess")) == ["This is only a guess until you add a warm-up for Main hall."]
+  expect tab.texts(css(".guess"))
+    == ["The forecast is only a guess until you add a warm-up for Main hall."]
 }
 
 test "warming a booking up goes by its own room" {
