@@ -2,13 +2,29 @@
 import json { Json }
 import ./week { Day }
 
+// There's at least one day, and they're in the order of the week, with none repeated.
+pub spec fn is_in_order(days: [Day]) -> Bool {
+  days.size > 0 and every later in 0..days.size {
+    every earlier in 0..later { Int(days[earlier]) < Int(days[later]) }
+  }
+}
+
 pub type Grouping { pub readonly groups: List<List<Day>> }
+  claim every days in @groups { is_in_order(days) }
   // Every day is in exactly one group.
   claim every day: Day { @groups.count(days => days.has(day)) == 1 }
 
+// This runs as the page is built, so a mistake in `list_all` would stop the build.
 fn Grouping.checked(take groups: List<List<Day>>) -> Grouping {
   is_partition = Day.all.all(day => groups.count(days => days.has(day)) == 1)
   if not is_partition { panic("a day was lost or repeated") }
+  for days in groups {
+    if days.is_empty() { panic("a group is empty") }
+    for at in 1..days.size {
+      if Int(days[at - 1]) >= Int(days[at]) { panic("a group is out of order") }
+    }
+  }
+
   Grouping { groups }
 }
 
@@ -20,6 +36,28 @@ pub table Blocks | label: Str {
 }
 
 pub Blocks is Json
+
+// Whether this kind of timer can make these days a group. The claims go by this, and the search
+// goes by `allows`.
+pub spec fn can_group(blocks: Blocks, days: [Day]) -> Bool {
+  match blocks {
+    :any_days => true
+
+    // No day between two of them is left out.
+    :days_in_a_row => every first in days {
+      every last in days {
+        every day: Day {
+          if Int(first) < Int(day) < Int(last) { days.has(day) }
+        }
+      }
+    }
+
+    // The five weekdays stay together, and so do the two days of the weekend.
+    :five_and_two => every day: Day {
+      days.has(day) == days.has(if day is :saturday | :sunday { :sunday } else { :monday })
+    }
+  }
+}
 
 pub fn whole_week() -> Grouping {
   Grouping { groups: [[:monday, :tuesday, :wednesday, :thursday, :friday, :saturday, :sunday]] }
@@ -45,11 +83,13 @@ fn joined(take groups: List<List<Day>>, at: Int, day: Day) -> List<List<Day>> {
 }
 
 // Any timer can treat the whole week alike.
-pub fn Blocks.allows(self, groups: [List<Day>]) -> Bool {
+pub fn Blocks.allows(self, candidate: Grouping) -> Bool {
+  claim result == every days in candidate.groups { can_group(self, days) }
+
   match self {
     :any_days => true
-    :days_in_a_row => groups.all(days => is_run(days))
-    :five_and_two => groups.all(days => is_run(days) and is_block(days))
+    :days_in_a_row => candidate.groups.all(days => is_run(days))
+    :five_and_two => candidate.groups.all(days => is_run(days) and is_block(days))
   }
 }
 

@@ -5,9 +5,9 @@ test "every way to group seven days is listed once" {
 
 test "a timer allows only its own kind of groups" {
   // Days in a row are cut or not at each of the six midnights.
-  expect all.count(grouping => Blocks.days_in_a_row.allows(grouping.groups)) == 64
+  expect all.count(grouping => Blocks.days_in_a_row.allows(grouping)) == 64
 
-  blocks = all.filter(grouping => Blocks.five_and_two.allows(grouping.groups))
+  blocks = all.filter(grouping => Blocks.five_and_two.allows(grouping))
   expect blocks.map(grouping => grouping.groups.map(days => label(days)).join(" / "))
     == ["Every day", "Mon–Fri / Sat, Sun"]
 }

@@ -3,7 +3,7 @@
 // The timer has to be on whenever a clip is, so the only way to save switch times is to heat more:
 // by giving several days the same times, or by staying on through a gap between two clips. For one
 // grouping of the days it's best to close the cheapest gaps first, and every grouping is tried.
-import ./grouping { Grouping }
+import ./grouping { Grouping, can_group }
 import ./schedule { Heating, Schedule, Step }
 import ./timer { Group, Program, Timer, count_switch_times }
 import ./week { Day, Span }
@@ -26,7 +26,7 @@ pub fn propose(clips: Heating, timer: Timer) -> Program {
   for candidate in grouping.all {
     invariant best.timer == timer and serves(best.groups, clips)
 
-    if not timer.blocks.allows(candidate.groups) { continue }
+    if not timer.blocks.allows(candidate) { continue }
     program = fit(candidate, clips, timer) else continue
     if rank(program) < rank(best) { best = program }
   }
@@ -47,6 +47,7 @@ fn rank(program: Program) -> (Int, Int, Int) {
 
 // Returns none if the timer can't give even one span to each group that needs heat.
 fn fit(candidate: Grouping, clips: Heating, timer: Timer) -> Program? {
+  proved require every days in candidate.groups { can_group(timer.blocks, days) }
   claim if result is some(program) { program.timer == timer and serves(program.groups, clips) }
   claim if candidate.groups.size == 1 { result is not none }
 

@@ -51,11 +51,27 @@ test "a timer with fixed blocks heats idle days too" {
 
 expect settings(Heating {}, 2) == ["Every day:"]
 
+// The tests write some days as one bit for each, with Monday's the lowest.
+fn bits_of(days: [Day]) -> Int { days.sum(day => 1 << Int(day)) }
+
+// This shares nothing with `allows`, which is what the search asks.
+fn can_make(blocks: Blocks, days: Int) -> Bool {
+  match blocks {
+    :any_days => true
+    :days_in_a_row => Day.all.count(day => starts_run(days, Int(day))) == 1
+    :five_and_two => days is 0b0011111 | 0b1100000 | 0b1111111
+  }
+}
+
+fn has_bit(bits: Int, at: Int) -> Bool { at >= 0 and (bits >> at) % 2 == 1 }
+
+fn starts_run(bits: Int, at: Int) -> Bool { has_bit(bits, at) and not has_bit(bits, at - 1) }
+
 test "a program fits its timer and covers each clip" (clips: List<(Day, Span)>, timer: Timer) {
   program = propose(heating_of(clips), timer)
   heating = program.heating()
   expect program.switch_times() <= timer.capacity
-  expect timer.blocks.allows(program.groups.map(group => group.days))
+  expect program.groups.all(group => can_make(timer.blocks, bits_of(group.days)))
   for (day, clip) in clips { expect heating.on(day).covers(clip) }
 }
 
@@ -66,8 +82,6 @@ const slot_minutes = 240
 type Pattern = Int where 0 <= it < 64
 type SmallCapacity = Int where 2 <= it <= 10
 
-fn has_slot(pattern: Int, slot: Int) -> Bool { slot >= 0 and (pattern >> slot) % 2 == 1 }
-
 // Tries every pattern for the first day that's left, and gives it to every set of the other days
 // that it covers. It knows nothing of gaps or groupings.
 fn fewest_slots(needs: [Int], switch_times: Int, edit known: Map<(List<Int>, Int), Int>) -> Int {
@@ -76,15 +90,15 @@ fn fewest_slots(needs: [Int], switch_times: Int, edit known: Map<(List<Int>, Int
   var fewest = 1000
   for pattern in 0..64 {
     all_slots = List.filled_by(slots, slot => slot)
-    used = 2 * all_slots.count(slot => has_slot(pattern, slot) and not has_slot(pattern, slot - 1))
+    used = 2 * all_slots.count(slot => starts_run(pattern, slot))
     if used > switch_times or (needs[0] & ~pattern) != 0 { continue }
     for others in 0..(1 << (needs.size - 1)) {
       var left = List<Int>()
       for at, need in needs[1..] {
-        if not has_slot(others, at) or (need & ~pattern) != 0 { left.push(need) }
+        if not has_bit(others, at) or (need & ~pattern) != 0 { left.push(need) }
       }
 
-      heated = (needs.size - left.size) * all_slots.count(slot => has_slot(pattern, slot))
+      heated = (needs.size - left.size) * all_slots.count(slot => has_bit(pattern, slot))
       fewest = min(fewest, heated + fewest_slots(left, switch_times - used, edit known))
     }
   }
@@ -98,7 +112,7 @@ test "no program heats for less time" (needs: [Pattern; 7], capacity: SmallCapac
   var clips = Heating {}
   for day in Day.all {
     for slot in 0..slots {
-      if not has_slot(needs[Int(day)], slot) { continue }
+      if not has_bit(needs[Int(day)], slot) { continue }
       clips.on(day).add(Span { start: slot * slot_minutes, end: (slot + 1) * slot_minutes })
     }
   }

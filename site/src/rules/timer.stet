@@ -1,7 +1,7 @@
 // The old timer, and the programs that it can hold. The type Program keeps the page's first two
 // rules.
 import json { Json }
-import ./grouping { Blocks }
+import ./grouping { Blocks, can_group, is_in_order }
 import ./schedule { Heating, Schedule, Step }
 import ./week { Day }
 
@@ -36,7 +36,12 @@ pub spec fn fits(timer: Timer, groups: [Group]) -> Bool {
   // Every day is in exactly one group.
   is_whole_week = every day: Day { groups.count(group => group.days.has(day)) == 1 }
 
-  is_held and is_on_steps and is_whole_week
+  // The timer can make each of the groups.
+  is_allowed = every group in groups {
+    is_in_order(group.days) and can_group(timer.blocks, group.days)
+  }
+
+  is_held and is_on_steps and is_whole_week and is_allowed
 }
 
 pub type Program { pub readonly timer: Timer, pub readonly groups: List<Group> }
