@@ -1,6 +1,8 @@
+import random
 import ./grouping { Blocks }
 import ./helpers { heating_of, span }
-import ./timer { Capacity }
+import ./timer { Capacity, most_switch_times }
+import ./week { day_minutes }
 
 fn settings(
   clips: Heating,
@@ -121,4 +123,98 @@ test "no program heats for less time" (needs: [Pattern; 7], capacity: SmallCapac
   var known = Map<(List<Int>, Int), Int>()
   expect program.heating().minutes()
     == slot_minutes * fewest_slots(needs.map(need => Int(need)), capacity, edit known)
+}
+
+// The second model takes any clips and any timer. It knows nothing of gaps or groupings either.
+// Each of its lists has the fewest minutes that 0 spans can do with, then at most 1, and so on.
+const most_spans = most_switch_times / 2
+const impossible = 1_000_000
+
+// Goes through the day a step at a time, and tries both on and off wherever no clip needs heat.
+fn fewest_for_group(clips: [(Day, Span)], days: Int, step: Int) -> List<Int> {
+  own = clips.filter(((day, _)) => has_bit(days, Int(day)))
+  var ending_off = List.filled(most_spans + 1, 0)
+  var ending_on = List.filled(most_spans + 1, impossible)
+  for start in 0..day_minutes by step {
+    is_needed = own.any(((_, clip)) => clip.start < start + step and start < clip.end)
+    for spans in reverse 0..=most_spans {
+      ending_off[spans] = if is_needed {
+        impossible
+      } else {
+        min(ending_off[spans], ending_on[spans])
+      }
+
+      if spans > 0 {
+        ending_on[spans] = min(ending_on[spans], ending_off[spans - 1]) + step
+      }
+    }
+  }
+
+  day_count = Day.all.count(day => has_bit(days, Int(day)))
+  List.filled_by(most_spans + 1, spans => min(ending_off[spans], ending_on[spans]) * day_count)
+}
+
+// Solves every set of days from the smaller ones, by trying each group that can be taken out of it,
+// with each share of the spans.
+fn fewest_minutes(clips: [(Day, Span)], step: Step, blocks: Blocks) -> List<Int> {
+  alone = List.filled_by(128, days => fewest_for_group(clips, days, step.minutes))
+  var fewest: List<List<Int>> = [List.filled(most_spans + 1, 0)]
+  for days in 1..128 {
+    var best = List.filled(most_spans + 1, impossible)
+    for group in 1..=days {
+      if (group & ~days) != 0 or not can_make(blocks, group) { continue }
+      for spans in 0..=most_spans {
+        for share in 0..=spans {
+          best[spans] = min(best[spans], alone[group][share] + fewest[days - group][spans - share])
+        }
+      }
+    }
+
+    fewest.push(best)
+  }
+
+  fewest[127]
+}
+
+fn expect_fewest_minutes(clips: [(Day, Span)], step: Step, blocks: Blocks, capacities: [Capacity]) {
+  fewest = fewest_minutes(clips, step, blocks)
+  for capacity in capacities {
+    program = propose(heating_of(clips), Timer { capacity, step, blocks })
+    minutes = program.heating().minutes()
+    expect minutes == fewest[capacity / 2]
+
+    // No program with fewer switch times is as good.
+    expect program.switch_times() == 2 * fewest.count(other => other > minutes)
+  }
+}
+
+test "no program heats for less time, whatever the clips and the timer" (
+  clips: List<(Day, Span)>,
+  timer: Timer,
+) {
+  set_time_limit(120s)
+  expect_fewest_minutes(clips, timer.step, timer.blocks, [timer.capacity])
+}
+
+// Generated spans are mostly long, and run together. These are short, so they leave many gaps.
+fn busy_week(seed: Int) -> List<(Day, Span)> {
+  var rng = random.new(seed)
+  var clips = List<(Day, Span)>()
+  for _ in 0..4 + rng.below(24) {
+    start = 5 * rng.below(288)
+    clips.push(
+      (Day.all[rng.below(7)], Span { start, end: min(start + 5 + 5 * rng.below(30), 1440) })
+    )
+  }
+
+  clips
+}
+
+test "no program heats a busy week for less time, on each kind of timer" {
+  set_time_limit(120s)
+  (step, blocks) = (each(Step.all), each(Blocks.all))
+  for week in 0..3 {
+    clips = busy_week(100 * step.minutes + 10 * Int(blocks) + week)
+    expect_fewest_minutes(clips, step, blocks, [2, 3, 4, 7, 10, 14, 19, 20])
+  }
 }
