@@ -16,14 +16,31 @@ spec fn is_listed(cold: [ColdBooking], room: Int, booking: Int) -> Bool {
   any entry in cold { entry.place.room == room and entry.place.booking == booking }
 }
 
-// The entry is one of the hall's bookings, and that booking does dip.
+// The figures that are shown beside a cold booking are those of its readings.
+spec fn describes(chill: Chill, booking: Booking, air: Readings) -> Bool {
+  midnight = Int(booking.day) * 288
+  (first, last) = (midnight + booking.span.start / 5, midnight + booking.span.end / 5)
+  is_lowest = (any tick in first..=last { air[tick] == chill.lowest })
+    and every tick in first..=last { chill.lowest <= air[tick] }
+
+  // Each cold reading stands for five minutes, up to the booking's length.
+  cold_readings = air[first..=last].count(reading => reading < booking.wanted)
+  minutes = min(5 * cold_readings, booking.span.end - booking.span.start)
+
+  chill.at_start == air[first] and is_lowest and chill.minutes == minutes
+}
+
+// The entry is one of the hall's bookings, that booking does dip, and its figures are right.
 spec fn is_true(entry: ColdBooking, rooms: [Room], forecasts: [Forecast]) -> Bool {
   rooms.get(entry.place.room) is some(room)
     and room.bookings.get(entry.place.booking) == entry.booking
     and dips(entry.booking, forecasts[entry.place.room].air)
+    and describes(entry.chill, entry.booking, forecasts[entry.place.room].air)
 }
 
-// Every booking that dips is on the list, and nothing else is.
+spec fn minutes_into_week(booking: Booking) -> Int { Int(booking.day) * 1440 + booking.span.start }
+
+// Every booking that dips is on the list once, in the order of the week, and nothing else is.
 pub spec fn lists_just_the_cold(cold: [ColdBooking], rooms: [Room], forecasts: [Forecast]) -> Bool {
   is_complete = every room_at, room in rooms {
     every at, booking in room.bookings {
@@ -31,7 +48,15 @@ pub spec fn lists_just_the_cold(cold: [ColdBooking], rooms: [Room], forecasts: [
     }
   }
 
-  is_complete and every entry in cold { is_true(entry, rooms, forecasts) }
+  has_no_repeats = cold.all_distinct(entry => entry.place)
+  is_in_order = every at in 1..cold.size {
+    minutes_into_week(cold[at - 1].booking) <= minutes_into_week(cold[at].booking)
+  }
+
+  is_complete
+    and has_no_repeats
+    and is_in_order
+    and every entry in cold { is_true(entry, rooms, forecasts) }
 }
 
 pub data Chill { at_start: Degrees, lowest: Degrees, minutes: Int }
@@ -40,6 +65,12 @@ pub data ColdBooking { place: Place, booking: Booking, chill: Chill }
 // Returns none for a booking that's warm throughout.
 pub fn chill_of(booking: Booking, air: Readings) -> Chill? {
   claim (result is not none) == dips(booking, air)
+  claim if result is some(chill) { describes(chill, booking, air) }
+
+  // The figures never make a cold booking look warm, or cold for longer than it lasts.
+  claim if result is some(chill) {
+    chill.lowest < booking.wanted and 0 < chill.minutes <= booking.span.end - booking.span.start
+  }
 
   during = air[tick_at(booking.day, booking.span.start)..=tick_at(booking.day, booking.span.end)]
   lowest = during.min() else panic("a booking has no readings")
@@ -70,7 +101,10 @@ fn cold_in_room(room: Size, bookings: [Booking], air: Readings) -> List<ColdBook
     entry.place.room == room
       and bookings.get(entry.place.booking) == entry.booking
       and dips(entry.booking, air)
+      and describes(entry.chill, entry.booking, air)
   }
+
+  claim result.all_distinct(entry => entry.place)
 
   var cold = List<ColdBooking>()
   for at, booking in bookings {

@@ -30,3 +30,25 @@ test "each booking is judged by its own room, and the list is in the order of th
   expect cold.map(entry => (entry.place.room, entry.booking.name, entry.chill.minutes))
     == [(1, "Yoga", 60), (1, "Choir", 5)]
 }
+
+test "two bookings that are alike are each listed once" {
+  draughty = Forecast { air: with_dip_at(1200), wall: with_dip_at(0), heat_kwh: 0.0 }
+  hall = Room {
+    name: "Hall",
+    radiators: 9.0,
+    thermostat: 20.0,
+    walls: :stone,
+    bookings: [choir, choir],
+  }
+
+  expect find_cold([hall, hall], [draughty, draughty])
+      .map(entry => (entry.place.room, entry.place.booking))
+    == [(0, 0), (0, 1), (1, 0), (1, 1)]
+}
+
+test "a booking that ends the week is judged by the week's last reading" {
+  late = Booking { ..choir, day: :sunday, span: span("23:00-00:00") }
+  var air = with_dip_at(0)
+  air[week_ticks] = 17.0
+  expect chill_of(late, air) == Chill { at_start: 18.0, lowest: 17.0, minutes: 5 }
+}
