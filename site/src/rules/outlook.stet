@@ -5,6 +5,7 @@ import ./hall { Fuel, Hall, Place }
 import ./schedule { Heating }
 import ./squeeze { propose }
 import ./timer { Capacity, Timer }
+import ./warm_ups
 
 pub data Outlook {
   heating: Heating,
@@ -14,9 +15,27 @@ pub data Outlook {
   pence: Int,
 }
 
+// All of an outlook comes from this hall and this heating.
+pub spec fn follows_from(outlook: Outlook, hall: Hall, heating: Heating) -> Bool {
+  // Each room has its own forecast, from its own warm-ups and the hall's weather.
+  has_forecasts = outlook.forecasts.size == hall.rooms.size and every at, room in hall.rooms {
+    model = warm_ups.fit(room.warm_ups, room.walls)
+    identical(outlook.forecasts[at], forecast(room, model, hall.weather, heating))
+  }
+
+  // The bill is for every room's heat and for what the boiler wastes, to the nearest penny.
+  fuel_kwh = outlook.forecasts.sum(week => week.heat_kwh) * 100.0 / F64(hall.fuel.efficiency)
+  is_billed = identical(outlook.fuel_kwh, fuel_kwh)
+    and (fuel_kwh * F64(hall.fuel.price.units) / 100.0).round().to_int() == outlook.pence
+
+  outlook.heating == heating
+    and has_forecasts
+    and is_billed
+    and lists_just_the_cold(outlook.cold, hall.rooms, outlook.forecasts)
+}
+
 pub fn look_ahead(hall: Hall, heating: Heating) -> Outlook {
-  claim result.forecasts.size == hall.rooms.size
-  claim lists_just_the_cold(result.cold, hall.rooms, result.forecasts)
+  claim follows_from(result, hall, heating)
 
   forecasts = hall.rooms.map(room => forecast(room, room.model(), hall.weather, heating))
   fuel_kwh = forecasts.sum(week => week.heat_kwh) * 100.0 / F64(hall.fuel.efficiency)

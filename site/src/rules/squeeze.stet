@@ -9,7 +9,7 @@ import ./timer { Group, Program, Timer, count_switch_times }
 import ./week { Day, Span }
 
 // No clip is cut short or left out, on any day of its group.
-spec fn serves(groups: [Group], clips: Heating) -> Bool {
+pub spec fn serves(groups: [Group], clips: Heating) -> Bool {
   every group in groups {
     every day in group.days {
       every clip in clips.on(day).spans { group.schedule.covers(clip) }

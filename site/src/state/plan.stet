@@ -1,11 +1,13 @@
 // All that follows from the hall and its clips, including one that's being dragged.
-import ../rules/outlook { look_ahead }
-import ../rules/squeeze { propose }
+import ../rules/proposal { Proposal }
 import ./saved
 import ./trimming
 
-pub live hall = saved.hall
-pub live clips = trimming.clips
-pub live program = propose(@clips, @hall.timer)
-pub live by_clips = look_ahead(@hall, @clips)
-pub live by_timer = look_ahead(@hall, @program.heating())
+live whole = Proposal(saved.hall, trimming.clips)
+
+// A view reads just the parts that it shows, so it's only drawn again when one of those changes.
+pub live hall = @whole.hall
+pub live clips = @whole.clips
+pub live program = @whole.program
+pub live by_clips = @whole.by_clips
+pub live by_timer = @whole.by_timer

@@ -1,0 +1,60 @@
+// Ties the settings that the page proposes to the cost and the cold bookings that it shows.
+import ./forecast { forecast }
+import ./hall { Hall, Place }
+import ./outlook { Outlook, follows_from, look_ahead }
+import ./schedule { Heating }
+import ./squeeze { propose, serves }
+import ./timer { Program }
+import ./week { Minute }
+
+// Other files can't change one part of this, so the parts can't get out of step.
+pub type Proposal {
+  pub readonly hall: Hall,
+  pub readonly clips: Heating,
+  pub readonly program: Program,
+  pub readonly by_clips: Outlook,
+  pub readonly by_timer: Outlook,
+}
+  // The program is for this hall's timer, and covers these clips.
+  claim @program.timer == @hall.timer and serves(@program.groups, @clips)
+
+  // On each day, `by_timer` is heated by the settings of that day's group.
+  claim every group in @program.groups {
+    every day in group.days { @by_timer.heating.on(day) == group.schedule }
+  }
+
+  claim follows_from(@by_timer, @hall, @program.heating())
+  claim follows_from(@by_clips, @hall, @clips)
+
+pub fn Proposal.new(hall: Hall, clips: Heating) -> Proposal {
+  claim result.hall == hall and result.clips == clips
+
+  program = propose(clips, hall.timer)
+  by_timer = look_ahead(hall, program.heating())
+  Proposal { hall, clips, program, by_clips: look_ahead(hall, clips), by_timer }
+}
+
+// On these settings, the booking's room is below what it wants at one of its minutes.
+spec fn leaves_cold(program: Program, hall: Hall, place: Place, minute: Minute) -> Bool {
+  room = hall.rooms.get(place.room) else return false
+  booking = room.bookings.get(place.booking) else return false
+  air = forecast(room, room.model(), hall.weather, program.heating()).air
+  booking.span.start <= minute <= booking.span.end
+    and air[(Int(booking.day) * 1440 + minute) / 5] < booking.wanted
+}
+
+// Nobody who'd be cold is marked as warm, and nobody who'd be warm is marked as cold.
+pub proof fn marks_just_the_cold(proposal: Proposal, place: Place) {
+  claim proposal.by_timer.is_cold(place)
+    == any minute: Minute { leaves_cold(proposal.program, proposal.hall, place, minute) }
+
+  // The minute to show is that of the reading that dips.
+  if proposal.by_timer.cold.first_where(entry => entry.place == place) is some(entry) {
+    (booking, air) = (entry.booking, proposal.by_timer.forecasts[place.room].air)
+    prove every tick in booking.span.start / 5..=booking.span.end / 5 {
+      if air[Int(booking.day) * 288 + tick] < booking.wanted {
+        leaves_cold(proposal.program, proposal.hall, place, 5 * tick)
+      }
+    }
+  }
+}
