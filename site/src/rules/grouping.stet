@@ -4,20 +4,20 @@ import ./week { Day }
 
 // There's at least one day, and they're in the order of the week, with none repeated.
 pub spec fn is_in_order(days: [Day]) -> Bool {
-  days.size > 0 and every later in 0..days.size {
+  1 <= days.size <= 7 and every later in 0..days.size {
     every earlier in 0..later { Int(days[earlier]) < Int(days[later]) }
   }
 }
 
 pub type Grouping { pub readonly groups: List<List<Day>> }
-  claim every days in @groups { is_in_order(days) }
+  claim @groups.size <= 7 and every days in @groups { is_in_order(days) }
   // Every day is in exactly one group.
   claim every day: Day { @groups.count(days => days.has(day)) == 1 }
 
 // This runs as the page is built, so a mistake in `list_all` would stop the build.
 fn Grouping.checked(take groups: List<List<Day>>) -> Grouping {
   is_partition = Day.all.all(day => groups.count(days => days.has(day)) == 1)
-  if not is_partition { panic("a day was lost or repeated") }
+  if not is_partition or groups.size > 7 { panic("a day was lost or repeated") }
   for days in groups {
     if days.is_empty() { panic("a group is empty") }
     for at in 1..days.size {

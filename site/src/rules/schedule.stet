@@ -40,7 +40,23 @@ pub fn Schedule.new() -> Schedule { Schedule {} }
 
 pub fn Schedule.is_on(self, minute: Int) -> Bool { @spans.any(span => span.has(minute)) }
 
-pub fn Schedule.minutes(self) -> Int { @spans.sum(span => span.minutes()) }
+pub fn Schedule.minutes(self) -> Int {
+  claim result == @spans.sum(span => span.end - span.start) and 0 <= result <= day_minutes
+
+  proof fits_in_a_day(self)
+  @spans.sum(span => span.minutes())
+}
+
+// This is why no sum over a schedule can overflow.
+pub proof fn fits_in_a_day(schedule: Schedule) {
+  claim schedule.spans.size <= day_minutes
+  claim 0 <= schedule.spans.sum(span => span.end - span.start) <= day_minutes
+
+  prove every at, span in schedule.spans { at <= span.start }
+  prove every at, next in schedule.spans {
+    0 <= schedule.spans[..at].sum(span => span.end - span.start) <= next.start
+  }
+}
 
 // Whether the heating is on from the start of a span to its end.
 pub fn Schedule.covers(self, span: Span) -> Bool {
@@ -48,6 +64,13 @@ pub fn Schedule.covers(self, span: Span) -> Bool {
 }
 
 pub fn Schedule.is_on_steps(self, step: Step) -> Bool { @spans.all(span => step.suits(span)) }
+
+// The span is all of the time between two of the schedule's.
+pub spec fn Schedule.has_gap(self, span: Span) -> Bool {
+  any next in 1..@spans.size {
+    @spans[next - 1].end == span.start and @spans[next].start == span.end
+  }
+}
 
 // Adds a span, and joins it to any that it touches.
 pub fn Schedule.add(edit self, span: Span) {
@@ -58,6 +81,18 @@ pub fn Schedule.add(edit self, span: Span) {
 
   claim every step: Step {
     if old @is_on_steps(step) and step.suits(span) { @is_on_steps(step) }
+  }
+
+  // It makes no switch time but the span's own, and closing a gap makes none and saves two.
+  spec is_gap = (old self).has_gap(span)
+  claim if is_gap { @spans.size == old @spans.size - 1 }
+  claim every joined in @spans {
+    (joined.start == span.start and not is_gap)
+      or any own in old @spans { own.start == joined.start }
+  }
+
+  claim every joined in @spans {
+    (joined.end == span.end and not is_gap) or any own in old @spans { own.end == joined.end }
   }
 
   var first = 0

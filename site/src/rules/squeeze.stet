@@ -17,14 +17,45 @@ pub spec fn serves(groups: [Group], clips: Heating) -> Bool {
   }
 }
 
+// The timer only comes on for a clip of one of the group's days, less than a step before it starts,
+// and it goes off less than a step after one ends. So a group that has no clips stays off.
+spec fn hugs(schedule: Schedule, days: [Day], clips: Heating, step: Step) -> Bool {
+  every span in schedule.spans {
+    starts_for_a_clip(span.start, days, clips, step)
+      and ends_for_a_clip(span.end, days, clips, step)
+  }
+}
+
+spec fn starts_for_a_clip(on: Int, days: [Day], clips: Heating, step: Step) -> Bool {
+  any day in days {
+    any clip in clips.on(day).spans { on <= clip.start < on + step.minutes }
+  }
+}
+
+spec fn ends_for_a_clip(off: Int, days: [Day], clips: Heating, step: Step) -> Bool {
+  any day in days {
+    any clip in clips.on(day).spans { off - step.minutes < clip.end <= off }
+  }
+}
+
+spec fn is_thrifty(groups: [Group], clips: Heating, step: Step) -> Bool {
+  every group in groups { hugs(group.schedule, group.days, clips, step) }
+}
+
 // Finds the program that covers every clip with the fewest minutes of heating.
 pub fn propose(clips: Heating, timer: Timer) -> Program {
   claim result.timer == timer
   claim serves(result.groups, clips)
+  claim is_thrifty(result.groups, clips, timer.step)
+
+  // There's always a proposal, however many clips there are and however small the timer is.
+  claim never panics
+  claim terminates
 
   var best = fit(grouping.whole_week(), clips, timer) else panic("one group always fits")
   for candidate in grouping.all {
     invariant best.timer == timer and serves(best.groups, clips)
+    invariant is_thrifty(best.groups, clips, timer.step)
 
     if not timer.blocks.allows(candidate) { continue }
     program = fit(candidate, clips, timer) else continue
@@ -41,6 +72,10 @@ pub proof fn keeps_the_heat_on(clips: Heating, timer: Timer, day: Day, minute: I
 
 // Of two programs that heat for as long, the better is the one that's less trouble to set.
 fn rank(program: Program) -> (Int, Int, Int) {
+  prove every group in program.groups {
+    0 <= group.days.size * group.schedule.minutes() <= 7 * 1440
+  }
+
   minutes = program.groups.sum(group => group.days.size * group.schedule.minutes())
   (minutes, program.switch_times(), program.groups.size)
 }
@@ -49,6 +84,7 @@ fn rank(program: Program) -> (Int, Int, Int) {
 fn fit(candidate: Grouping, clips: Heating, timer: Timer) -> Program? {
   proved require every days in candidate.groups { can_group(timer.blocks, days) }
   claim if result is some(program) { program.timer == timer and serves(program.groups, clips) }
+  claim if result is some(program) { is_thrifty(program.groups, clips, timer.step) }
   claim if candidate.groups.size == 1 { result is not none }
 
   var groups =
@@ -56,7 +92,8 @@ fn fit(candidate: Grouping, clips: Heating, timer: Timer) -> Program? {
   while count_switch_times(groups) > timer.capacity {
     invariant groups.map(group => group.days) == candidate.groups
     invariant every group in groups { group.schedule.is_on_steps(timer.step) }
-    invariant serves(groups, clips)
+    invariant serves(groups, clips) and is_thrifty(groups, clips, timer.step)
+    decreases groups.sum(group => group.schedule.spans.size)
 
     gap = try cheapest_gap(groups)
     groups[gap.group].schedule.add(gap.span)
@@ -67,7 +104,7 @@ fn fit(candidate: Grouping, clips: Heating, timer: Timer) -> Program? {
 
 // Lays these days' clips over each other, on the timer's steps.
 fn combine(days: [Day], clips: Heating, step: Step) -> Schedule {
-  claim result.is_on_steps(step)
+  claim result.is_on_steps(step) and hugs(result, days, clips, step)
   claim every day in days {
     every clip in clips.on(day).spans { result.covers(clip) }
   }
@@ -94,6 +131,8 @@ fn cheapest_gap(groups: [Group]) -> Gap? {
       if groups[gap.group].schedule.is_on_steps(step) { step.suits(gap.span) }
     }
   }
+
+  claim if result is some(gap) { groups[gap.group].schedule.has_gap(gap.span) }
 
   var cheapest: Gap? = none
   for at, group in groups {

@@ -53,6 +53,15 @@ test "a timer with fixed blocks heats idle days too" {
 
 expect settings(Heating {}, 2) == ["Every day:"]
 
+test "a week with as many clips as there's room for fits the smallest timer" {
+  var clips = Heating {}
+  for day in Day.all {
+    for start in 0..day_minutes by 10 { clips.on(day).add(Span { start, end: start + 5 }) }
+  }
+
+  expect settings(clips, 2, step: :five, blocks: :days_in_a_row) == ["Every day: 00:00–23:55"]
+}
+
 // The tests write some days as one bit for each, with Monday's the lowest.
 fn bits_of(days: [Day]) -> Int { days.sum(day => 1 << Int(day)) }
 

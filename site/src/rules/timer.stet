@@ -2,8 +2,8 @@
 // rules.
 import json { Json }
 import ./grouping { Blocks, can_group, is_in_order }
-import ./schedule { Heating, Schedule, Step }
-import ./week { Day }
+import ./schedule { Heating, Schedule, Step, fits_in_a_day }
+import ./week { Day, day_minutes }
 
 pub const most_switch_times = 20
 
@@ -19,6 +19,10 @@ pub data Group { days: List<Day>, schedule: Schedule }
 
 // Each span takes an on time and an off time, however many days share it.
 pub fn count_switch_times(groups: [Group]) -> Int {
+  prove every group in groups { group.schedule.spans.size <= day_minutes } by {
+    fits_in_a_day(group.schedule)
+  }
+
   2 * groups.sum(group => group.schedule.spans.size)
 }
 
@@ -34,7 +38,8 @@ pub spec fn fits(timer: Timer, groups: [Group]) -> Bool {
   }
 
   // Every day is in exactly one group.
-  is_whole_week = every day: Day { groups.count(group => group.days.has(day)) == 1 }
+  is_whole_week = groups.size <= 7
+    and every day: Day { groups.count(group => group.days.has(day)) == 1 }
 
   // The timer can make each of the groups.
   is_allowed = every group in groups {
@@ -53,7 +58,11 @@ pub fn Program.new(timer: Timer, take groups: List<Group>) -> Program {
   Program { timer, groups }
 }
 
-pub fn Program.switch_times(self) -> Int { count_switch_times(@groups) }
+pub fn Program.switch_times(self) -> Int {
+  claim result == 2 * @groups.sum(group => group.schedule.spans.size) and result <= @timer.capacity
+
+  count_switch_times(@groups)
+}
 
 // Where this day's group is in the list of groups.
 pub fn Program.group_of(self, day: Day) -> Size {
