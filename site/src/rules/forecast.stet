@@ -3,7 +3,7 @@ import math { tau }
 import ./hall { Room, Weather }
 import ./heat { Degrees, Model, State, round_down, to_float }
 import ./schedule { Heating }
-import ./week { Day, day_ticks, tick_at, tick_minutes, week_ticks }
+import ./week { Day, Span, day_ticks, tick_at, tick_minutes, week_ticks }
 
 const tick_hours = F64(tick_minutes) / 60.0
 
@@ -51,10 +51,30 @@ fn advance(edit state: State, model: Model, outdoors: F64, is_on: Bool, thermost
   (state.air - unheated) / model.lift
 }
 
+// One of these spans has this tick of the week in it.
+spec fn heats(day: Day, spans: [Span], tick: Int) -> Bool {
+  any span in spans { span.start <= 5 * (tick - Int(day) * 288) < span.end }
+}
+
 fn on_ticks(heating: Heating) -> List<Bool> {
+  // The forecast has the heating on in just the ticks that its spans cover.
+  claim result.size == week_ticks
+  claim every tick, is_on in result {
+    is_on == any day: Day { heats(day, heating.on(day).spans, tick) }
+  }
+
   var is_on = List.filled(week_ticks, false)
-  for day in Day.all {
-    for span in heating.on(day).spans {
+  for at, day in Day.all {
+    invariant every tick, is_set in is_on {
+      is_set == any done: Day { Int(done) < at and heats(done, heating.on(done).spans, tick) }
+    }
+
+    spec before = is_on
+    for next, span in heating.on(day).spans {
+      invariant every tick, is_set in is_on {
+        is_set == (before[tick] or heats(day, heating.on(day).spans[..next], tick))
+      }
+
       for tick in tick_at(day, span.start)..tick_at(day, span.end) { is_on[tick] = true }
     }
   }

@@ -74,6 +74,10 @@ pub spec fn Schedule.has_gap(self, span: Span) -> Bool {
 
 // Adds a span, and joins it to any that it touches.
 pub fn Schedule.add(edit self, span: Span) {
+  claim every minute: Int {
+    @is_on(minute) == (old @is_on(minute) or span.start <= minute < span.end)
+  }
+
   claim @covers(span)
   claim every kept: Span {
     if old @covers(kept) { @covers(kept) }
@@ -110,6 +114,11 @@ pub fn Schedule.add(edit self, span: Span) {
 }
 
 pub fn Schedule.remove(edit self, span: Span) {
+  claim every minute: Int {
+    @is_on(minute)
+      == (old @is_on(minute) and not (old @spans.has(span) and span.start <= minute < span.end))
+  }
+
   at = @spans.find(span) else return
   @spans.remove(at)
 }
