@@ -40,7 +40,8 @@ The forecast hasn't been checked against a real building, so treat it as an esti
 - One timer runs every room, and each room has its own thermostat.
 - The timer's limit counts each on and each off once for its group. A group that stays off takes none. Heat that runs through midnight takes an off at 24:00 and an on at 00:00.
 - The proposal has the fewest minutes of heating, which may not be quite the lowest cost. It never drops a clip to save money, since that's the caretaker's choice.
-- A drafted clip aims half a degree above what's wanted. It starts at most 12 hours ahead, and takes all 12 if even that falls short.
+- The drafted clips keep each booking at least half a degree above what it wants, or at its thermostat if that's lower. Heating starts at most 12 hours ahead, and takes all 12 if even that falls short.
+- Clips are drafted in the order of the week, and never shortened afterward. So a booking can start well above what it wants, from the heat for another room or the warmth that Sunday leaves for Monday, and trimming may save money.
 - Times are in multiples of five minutes. A booking that runs past midnight is entered as two.
 - The week repeats, with the same weather every day. Temperatures are rounded down to a tenth of a degree.
 - A room is two temperatures, its air and its walls. The warm-ups set how fast the radiators heat the air and how fast the walls take that heat. Draughts and the walls' mass are typical values. Sun, body heat, and heat that passes between rooms are left out.

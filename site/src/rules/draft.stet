@@ -1,4 +1,4 @@
-// Works out the heating clips that the bookings need, each starting as late as it can.
+// Works out the heating clips that the bookings need.
 import ./cold { chill_of }
 import ./forecast { forecast }
 import ./hall { Booking, Hall, Room, Weather }
@@ -24,7 +24,8 @@ pub fn draft(hall: Hall) -> Heating {
     }
   }
 
-  // Going in order lets each booking use the warmth that the earlier ones leave in the walls.
+  // Going in order lets each booking use the warmth that the earlier ones leave in the walls. A
+  // clip is never shortened afterward, so heat that's added later can leave it more than it needs.
   bookings.sort_by(((_, booking)) => tick_at(booking.day, booking.span.start))
   models = hall.rooms.map(room => room.model())
   for (at, booking) in bookings {

@@ -1,11 +1,13 @@
-import ./helpers { hall_with, heating_of, span }
+import ./example
+import ./helpers { hall_with, heating_of, span, varied_hall }
 import ./outlook { look_ahead }
+import ./proposal { Proposal }
 import ./squeeze { propose }
 import ./timer { Timer }
 
 const choir = Booking { name: "Choir", day: :thursday, span: span("19:30-21:30"), wanted: 16.0 }
 
-test "a clip starts just in time to have half a degree to spare" {
+test "a lone booking's clip starts just in time to have half a degree to spare" {
   hall = hall_with([choir])
   clips = draft(hall)
   [clip] = clips.on(:thursday).spans else panic("there should be one clip")
@@ -48,5 +50,68 @@ test "a booking that can be warmed is warm on any timer" (
   program = propose(draft(hall), timer)
   for entry in look_ahead(hall, program.heating()).cold {
     expect remedy(Heating {}, entry.booking, hall.rooms[0], weather) != :heat_longer
+  }
+}
+
+fn minutes_into_week(day: week.Day, minute: Int) -> Int { Int(day) * 1440 + minute }
+
+// Whether the clips are on at this many minutes into the week, which may be less than 0.
+fn is_on_at(clips: Heating, minute: Int) -> Bool {
+  clips.days[minute.floor_mod(7 * 1440) / 1440].is_on(minute.floor_mod(1440))
+}
+
+test "in a full week, each booking has half a degree to spare, or else has all 12 hours" {
+  hall = varied_hall(each(0..40))
+  clips = draft(hall)
+  outlook = look_ahead(hall, clips)
+  for at, room in hall.rooms {
+    for booking in room.bookings {
+      start = minutes_into_week(booking.day, booking.span.start)
+      end = start + booking.span.minutes()
+      goal = min(booking.wanted + 0.5, room.thermostat)
+      is_met = outlook.forecasts[at].air[start / 5..=end / 5].all(air => air >= goal)
+      for minute in (if is_met { start } else { start - 720 })..end by 5 {
+        expect is_on_at(clips, minute)
+      }
+    }
+  }
+}
+
+test "in a full week, the clips are only on during a booking or in the 12 hours before one" {
+  hall = varied_hall(each(0..40))
+  clips = draft(hall)
+  bookings = hall.rooms.flat_map(room => copy room.bookings)
+  for minute in 0..7 * 1440 by 5 {
+    if not is_on_at(clips, minute) { continue }
+    expect bookings.any(booking => {
+      earliest = minutes_into_week(booking.day, booking.span.start) - 720
+      (minute - earliest).floor_mod(7 * 1440) < 720 + booking.span.minutes()
+    })
+  }
+}
+
+test "heat that's drafted for a later booking can leave an earlier one with more to spare" {
+  monday = Booking { ..choir, day: :monday, span: span("09:00-11:00"), wanted: 18.0 }
+  sunday = Booking { ..monday, day: :sunday, span: span("18:00-20:00") }
+  starts = [hall_with([monday]), hall_with([monday, sunday])].map(hall => {
+    look_ahead(hall, draft(hall)).forecasts[0].air[tick_at(:monday, 540)]
+  })
+
+  // Sunday's warmth is still in the walls, so Monday's clip takes the room up to its thermostat.
+  expect starts[0] == 18.5 and starts[1] == 20.0
+}
+
+test "warming a booking up takes it off the list, and takes no heat away from the others" {
+  hall = varied_hall(each(0..40))
+  clips = draft(Hall { ..hall, weather: Weather { night: 12, day: 15 } })
+  before = Proposal(hall, clips)
+  for entry in before.by_timer.cold {
+    room = hall.rooms[entry.place.room]
+    if remedy(clips, entry.booking, room, hall.weather) != :heat_longer { continue }
+    var warmer = copy clips
+    warm(edit warmer, entry.booking, room, room.model(), hall.weather)
+    after = Proposal(hall, warmer)
+    expect not after.by_timer.is_cold(entry.place)
+    expect after.by_clips.cold.all(other => before.by_clips.is_cold(other.place))
   }
 }

@@ -1,6 +1,11 @@
+import random
 import ./example
-import ./hall { Booking, Hall }
-import ./schedule { Heating }
+import ./grouping { Blocks }
+import ./hall { Booking, Fuel, Hall, Room, Weather }
+import ./heat { Degrees, Walls }
+import ./schedule { Heating, Step }
+import ./timer { Timer }
+import ./warm_ups { WarmUp }
 import ./week { Day, Span }
 
 // Reads a span such as "09:00-11:30".
@@ -20,4 +25,45 @@ pub fn hall_with(bookings: List<Booking>) -> Hall {
   var hall = example.empty_hall()
   hall.rooms[0].bookings = bookings
   hall
+}
+
+// A hall such as a caretaker might have, with up to four unlike rooms and a week of bookings in
+// each, in no order. Some of those are too much for their radiators or their thermostat.
+pub fn varied_hall(seed: Int) -> Hall {
+  var rng = random.new(seed)
+  var rooms = List<Room>()
+  for at in 0..1 + rng.below(4) {
+    warm_up = WarmUp { outside: 2.0, from: 6.0, to: Degrees.units(120 + rng.below(80)), minutes: 60 }
+    var room = Room {
+      name: "Room {at}",
+      radiators: hall.Kilowatts.units(20 + rng.below(200)),
+      thermostat: Degrees.units(170 + rng.below(50)),
+      walls: Walls.all[rng.below(3)],
+      warm_ups: [warm_up],
+    }
+
+    for number in 0..1 + rng.below(5) {
+      start = 5 * rng.below(288)
+      room.bookings.push(Booking {
+        name: "Club {at}.{number}",
+        day: Day.all[rng.below(7)],
+        span: Span { start, end: min(start + 30 + 5 * rng.below(36), 1440) },
+        wanted: Degrees.units(120 + rng.below(80)),
+      })
+    }
+
+    rooms.push(room)
+  }
+
+  night = rng.below(16) - 8
+  Hall {
+    rooms,
+    weather: Weather { night, day: night + rng.below(9) },
+    fuel: Fuel { price: hall.Pence.units(500 + rng.below(2500)), efficiency: 70 + rng.below(250) },
+    timer: Timer {
+      capacity: 2 + rng.below(19),
+      step: Step.all[rng.below(5)],
+      blocks: Blocks.all[rng.below(3)],
+    },
+  }
 }
