@@ -1,3 +1,4 @@
+import json
 import test_tabs { css, open_blank_tab, open_tab }
 import ./pages { go_to, open_hall, simple_hall }
 
@@ -37,6 +38,23 @@ test "the example can be loaded again" {
 test "a damaged save is reported" {
   tab = open_blank_tab()
   tab.store(:local, "village-hall", `{"rooms": []}`)
+  tab.visit("/")
+  expect tab.has_text(css(".alert"), "couldn't be read") and tab.count(css(".room-lane")) == 3
+}
+
+// The proofs take these for granted of any hall, so one that breaks them mustn't get in.
+test "a save that breaks one of the hall's rules is reported" {
+  (sound, broken) = each(
+    (`"capacity":8`, `"capacity":1`),
+    (`"end":660}]`, `"end":662}]`),
+    (`"end":660}]`, `"end":540}]`),
+    (`"end":660}]`, `"end":660},{"start":600,"end":720}]`),
+    (`"end":660}]`, `"end":660},{"start":60,"end":120}]`),
+  )
+  saved_text = json.encode(simple_hall())
+  expect saved_text.contains(sound)
+  tab = open_blank_tab()
+  tab.store(:local, "village-hall", saved_text.replace(sound, broken))
   tab.visit("/")
   expect tab.has_text(css(".alert"), "couldn't be read") and tab.count(css(".room-lane")) == 3
 }

@@ -1,3 +1,5 @@
+import ./helpers { days_of }
+
 test "every way to group seven days is listed once" {
   // That's the seventh Bell number.
   expect all.size == 877 and Set.of(all.map(grouping => grouping.groups)).size == 877
@@ -14,3 +16,9 @@ test "a timer allows only its own kind of groups" {
 
 expect label([:monday, :tuesday, :wednesday, :saturday]) == "Mon–Wed, Sat"
 expect label([:monday, :thursday, :friday, :sunday]) == "Mon, Thu, Fri, Sun"
+
+test "every group's label reads back as its days" {
+  for grouping in all {
+    for days in grouping.groups { expect days_of(label(days)) == days }
+  }
+}

@@ -67,3 +67,18 @@ pub fn varied_hall(seed: Int) -> Hall {
     },
   }
 }
+
+// Reads some days as a person would, from a label such as "Mon–Wed, Sat".
+pub fn days_of(label: Str) -> List<Day> {
+  if label == "Every day" { return Day.all.map(day => day) }
+  names = ["Mon", "Tue", "Wed", "Thu", "Fri", "Sat", "Sun"]
+  var days = List<Day>()
+  for run in label.split_text(", ") {
+    (first, last) = run.cut_text("–")
+    from = names.find(first) else panic("that isn't a day")
+    to = names.find(last else first) else panic("that isn't a day")
+    days.extend(Day.all[from..=to])
+  }
+
+  days
+}

@@ -20,3 +20,7 @@ test "the heating is on at just the minutes that were added" (spans: List<Span>)
 
 expect Step.half.widen(Span { start: 595, end: 665 }) == Span { start: 570, end: 690 }
 expect Step.hour.widen(hours(23, 24)) == hours(23, 24)
+
+// The claims go by a step's minutes, and the caretaker goes by its label.
+expect Step.all.map(step => (step.label, step.minutes))
+  == [("5 minutes", 5), ("10 minutes", 10), ("15 minutes", 15), ("30 minutes", 30), ("1 hour", 60)]

@@ -104,3 +104,17 @@ test "a form closes if another tab deletes its booking" {
   wait(1s)
   expect not tab.is_visible(role(:dialog))
 }
+
+test "the undo key can't move a booking from under its open form" {
+  tab = open_tab("/")
+  go_to(tab, "Bookings")
+  tab.click("Delete Toddler group, Mon 09:30–11:30")
+  tab.click("Edit Badminton, Mon 19:00–21:00")
+  tab.press_in("Save", "ctrl+z")
+  tab.click("Save")
+  expect cells(tab).count(cell => cell == "Badminton") == 1 and cells(tab).size == 10 * 6
+
+  // Once the form has gone, the same key undoes the edit and then the deletion.
+  for _ in 0..2 { tab.press_in("Add a booking", "ctrl+z") }
+  expect cells(tab).size == 11 * 6
+}

@@ -1,7 +1,11 @@
 import test_tabs { BrowserTab, css }
 import ../pages { go_to, open_hall, simple_hall }
-import ../rules/hall { Hall }
-import ../rules/helpers { heating_of, span }
+import ../rules/draft { draft }
+import ../rules/hall { Hall, Weather }
+import ../rules/helpers { days_of, heating_of, span, varied_hall }
+import ../rules/outlook { look_ahead, pounds_text }
+import ../rules/schedule { Heating }
+import ../rules/week { Day, length_text }
 
 with test_tabs
 
@@ -80,4 +84,64 @@ test "showing a cold booking goes back to the timeline" {
   tab = open_timer()
   tab.click("Show Toddlers")
   expect tab.texts(css(".moment strong")) == ["Monday 10:00"]
+}
+
+// Sets a timer from the card's words alone, as the caretaker would, and expects it to have room.
+fn set_from_card(tab: BrowserTab, hall: Hall) -> Heating {
+  var heating = Heating {}, group = List<Day>(), set_days = List<Day>(), switch_times = 0
+  for line in card(tab) {
+    if line.strip_prefix("On ") is some(times) {
+      setting = span(times.replace(", off ", "-").replace("24:00", "00:00"))
+      expect setting.start % hall.timer.step.minutes == 0
+        and setting.end % hall.timer.step.minutes == 0
+      switch_times += 2
+      for day in group { heating.on(day).add(setting) }
+    } else if line != "Off all day" {
+      group = days_of(line)
+      set_days.extend(group)
+    }
+  }
+
+  expect set_days.map(day => Int(day)).sorted() == [0, 1, 2, 3, 4, 5, 6]
+  expect switch_times <= hall.timer.capacity
+  expect tab.texts(css(".switch-times")) == ["{switch_times} of {hall.timer.capacity} switch times"]
+  heating
+}
+
+fn expect_card_to_add_up(tab: BrowserTab, hall: Hall) {
+  outlook = look_ahead(hall, set_from_card(tab, hall))
+  expect tab.texts(css(".figure strong")) == [pounds_text(outlook.pence)]
+  expect tab.texts(css(".cold-list li strong"))
+    == outlook.cold.map(entry => copy entry.booking.name)
+  for at, words in tab.texts(css(".cold-list li > p + p")) {
+    chill = outlook.cold[at].chill
+    expect words.contains("starts at {chill.at_start}°")
+    expect words.contains("falls to {chill.lowest}°") == (chill.lowest < chill.at_start)
+    expect words.ends_with("for about {length_text(chill.minutes)}.")
+  }
+
+  go_to(tab, "Bookings")
+  (names, verdicts) = (tab.texts(css("tbody td:first-child")), tab.texts(css("td .verdict")))
+  expect names.size == hall.rooms.sum(room => room.bookings.size)
+  for at, name in names {
+    expect (verdicts[at] == "Cold") == outlook.cold.any(entry => entry.booking.name == name)
+  }
+
+  go_to(tab, "Timer")
+}
+
+test "a timer that's set from the card gives the cost and the cold bookings that the page shows" {
+  set_time_limit(120s)
+
+  // The clips were drafted in milder weather, so that some bookings are cold.
+  var hall = varied_hall(each(0..12))
+  hall.clips = draft(Hall { ..hall, weather: Weather { night: 8, day: 12 } })
+  tab = open_hall(hall)
+  go_to(tab, "Timer")
+  expect_card_to_add_up(tab, hall)
+
+  tab.type("Switch times", "3")
+  tab.type("In steps of", "1 hour")
+  (hall.timer.capacity, hall.timer.step) = (3, :hour)
+  expect_card_to_add_up(tab, hall)
 }
