@@ -1,4 +1,3 @@
-import ./example
 import ./helpers { hall_with, heating_of, span, varied_hall }
 import ./outlook { look_ahead }
 import ./proposal { Proposal }

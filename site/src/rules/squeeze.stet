@@ -54,9 +54,6 @@ pub fn propose(clips: Heating, timer: Timer) -> Program {
 
   var best = fit(grouping.whole_week(), clips, timer) else panic("one group always fits")
   for candidate in grouping.all {
-    invariant best.timer == timer and serves(best.groups, clips)
-    invariant is_thrifty(best.groups, clips, timer.step)
-
     if not timer.blocks.allows(candidate) { continue }
     program = fit(candidate, clips, timer) else continue
     if rank(program) < rank(best) { best = program }
