@@ -69,6 +69,7 @@ pub proof fn keeps_the_heat_on(clips: Heating, timer: Timer, day: Day, minute: I
 
 // Of two programs that heat for as long, the better is the one that's less trouble to set.
 fn rank(program: Program) -> (Int, Int, Int) {
+  // The sum can't overflow, which `propose` relies on.
   prove every group in program.groups {
     0 <= group.days.size * group.schedule.minutes() <= 7 * 1440
   }

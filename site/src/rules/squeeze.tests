@@ -42,6 +42,17 @@ test "days share their times when that's cheaper than heating through a gap" {
   expect settings(small_week(), 7) == settings(small_week(), 6)
 }
 
+test "the shortest gap is the one to heat through, even by five minutes" {
+  middle = each("09:25-10:00", "09:30-10:05")
+  clips = heating_of(["08:00-09:00", middle, "10:30-11:00"].map(clip => (Day.monday, span(clip))))
+  expect settings(clips, 4, step: :five)[0]
+    == if middle == "09:25-10:00" {
+      "Mon: 08:00–10:00 10:30–11:00"
+    } else {
+      "Mon: 08:00–09:00 09:30–11:00"
+    }
+}
+
 test "one on and one off time stretch over every clip, and idle days stay off" {
   expect settings(small_week(), 2) == ["Mon, Wed, Sat: 08:00–20:00", "Tue, Thu, Fri, Sun:"]
 }
@@ -222,7 +233,7 @@ fn busy_week(seed: Int) -> List<(Day, Span)> {
 test "no program heats a busy week for less time, on each kind of timer" {
   set_time_limit(120s)
   (step, blocks) = (each(Step.all), each(Blocks.all))
-  for week in 0..3 {
+  for week in 0..10 {
     clips = busy_week(100 * step.minutes + 10 * Int(blocks) + week)
     expect_fewest_minutes(clips, step, blocks, [2, 3, 4, 7, 10, 14, 19, 20])
   }

@@ -19,6 +19,7 @@ pub data Group { days: List<Day>, schedule: Schedule }
 
 // Each span takes an on time and an off time, however many days share it.
 pub fn count_switch_times(groups: [Group]) -> Int {
+  // The sum can't overflow, which `propose` relies on.
   prove every group in groups { group.schedule.spans.size <= day_minutes } by {
     fits_in_a_day(group.schedule)
   }

@@ -133,9 +133,10 @@ fn expect_card_to_add_up(tab: BrowserTab, hall: Hall) {
 test "a timer that's set from the card gives the cost and the cold bookings that the page shows" {
   set_time_limit(120s)
 
-  // The clips were drafted in milder weather, so that some bookings are cold.
+  // The clips are for the first room in milder weather, so some bookings start cold and some cool.
   var hall = varied_hall(each(0..12))
-  hall.clips = draft(Hall { ..hall, weather: Weather { night: 8, day: 12 } })
+  hall.clips =
+    draft(Hall { ..hall, rooms: [hall.rooms[0]], weather: Weather { night: 8, day: 12 } })
   tab = open_hall(hall)
   go_to(tab, "Timer")
   expect_card_to_add_up(tab, hall)
