@@ -33,7 +33,13 @@ pub fn varied_hall(seed: Int) -> Hall {
   var rng = random.new(seed)
   var rooms = List<Room>()
   for at in 0..1 + rng.below(4) {
-    warm_up = WarmUp { outside: 2.0, from: 6.0, to: Degrees.units(120 + rng.below(80)), minutes: 60 }
+    warm_up = WarmUp {
+      outside: 2.0,
+      from: 6.0,
+      to: Degrees.units(120 + rng.below(80)),
+      minutes: 60,
+    }
+
     var room = Room {
       name: "Room {at}",
       radiators: hall.Kilowatts.units(20 + rng.below(200)),

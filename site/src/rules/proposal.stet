@@ -15,7 +15,8 @@ pub type Proposal {
   pub readonly by_clips: Outlook,
   pub readonly by_timer: Outlook,
 }
-  // The program is for this hall's timer, and covers these clips.
+  // The program is the one that's proposed for this hall's timer, and it covers these clips.
+  claim @program == propose(@clips, @hall.timer)
   claim @program.timer == @hall.timer and serves(@program.groups, @clips)
 
   // On each day, `by_timer` is heated by the settings of that day's group.
