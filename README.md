@@ -19,19 +19,22 @@ The page opens on an example hall. **Start your own** clears it.
 
 ## The rules
 
-These are proved, for any clips, timer and bookings. The claims are in timer.stet, squeeze.stet, cold.stet and outlook.stet, in site/src/rules.
+These are proved, for any hall, clips and timer. The claims are in timer.stet, grouping.stet, squeeze.stet, cold.stet, outlook.stet and proposal.stet, in site/src/rules.
 
-- **A proposed program never uses more switch times than the timer holds, and each falls on one of its steps.**
-- **Days in a group have identical settings,** and every day is in exactly one group.
-- **Every booking that dips below its wanted temperature is listed,** and no other is. That goes by the forecast's readings, which are five minutes apart, from a booking's first moment to its last. Making those readings is only tested.
-- **The timer is on whenever a clip is.** The squeeze only ever adds heat.
+- **A proposed program never uses more switch times than the timer holds, and each falls on one of its steps.** The search always finds one.
+- **Days in a group have identical settings.** Every day is in exactly one group, and each group is one that the timer can make, such as days in a row.
+- **Every booking that dips below its wanted temperature is listed,** once and in the order of the week, and no other is. Its temperature at the start, its lowest and its cold minutes are those of the forecast. All that goes by readings five minutes apart, from a booking's first moment to its last.
+- **The cold list and the cost are those of the proposed program.** Each room is forecast with that program's settings, its own warm-ups and the hall's weather, and the cost is for the heat in those forecasts. Whether a forecast's temperatures and heat are right is only tested.
+- **The timer is on whenever a clip is.** It only comes on for the start of a clip on one of the group's days, and only goes off for the end of one, to within a step.
+
+The proofs stop at the `Proposal` that the page draws from. They don't rule out a panic while forecasting, which would leave the page without an answer. A saved hall is checked as it's read, and one that breaks a limit is reported and not used.
 
 These are only tested.
 
-- No other program covers the clips in fewer minutes. That's compared with an exhaustive search, on days of six slots.
-- The groups are of a kind that the timer allows, such as days in a row.
-- The temperatures, their fit to the warm-ups, the cost, and the clips that the page drafts.
-- All that the page draws and does, including that its list of cold bookings is the one for the proposed program. Page tests read back the figures, lists and curves.
+- No other program that the timer can hold covers the clips in fewer minutes. That's compared with a slow model, for every step and kind of group, on clips that needn't be on the steps. It's also compared with an exhaustive search, on days of six slots.
+- The temperatures and the heat used, which are compared with a plain model and with cases worked by hand, and their fit to the warm-ups.
+- The clips that the page drafts, and **Warm it up,** on full weeks in up to four rooms.
+- All that the page draws and does, including that it makes its `Proposal` from the saved hall and the clips on the screen, and the costs of other sizes of timer. One test sets a timer from the card's words alone, and checks the cost and the cold bookings against that.
 
 The forecast hasn't been checked against a real building, so treat it as an estimate.
 
@@ -39,6 +42,8 @@ The forecast hasn't been checked against a real building, so treat it as an esti
 
 - One timer runs every room, and each room has its own thermostat.
 - The timer's limit counts each on and each off once for its group. A group that stays off takes none. Heat that runs through midnight takes an off at 24:00 and an on at 00:00.
+- Days in a row don't run on from Sunday to Monday. A timer with weekdays and a weekend can also treat all seven days alike.
+- A cold booking's minutes are five for each reading that's too low, up to the booking's length.
 - The proposal has the fewest minutes of heating, which may not be quite the lowest cost. It never drops a clip to save money, since that's the caretaker's choice.
 - The drafted clips keep each booking at least half a degree above what it wants, or at its thermostat if that's lower. Heating starts at most 12 hours ahead, and takes all 12 if even that falls short.
 - Clips are drafted in the order of the week, and never shortened afterward. So a booking can start well above what it wants, from the heat for another room or the warmth that Sunday leaves for Monday, and trimming may save money.
