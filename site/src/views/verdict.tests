@@ -67,6 +67,20 @@ test "a booking that more heat can't help says why" {
   expect tab.attribute("The timer", "aria-pressed") == "true"
 }
 
+test "a booking that more heat would warm on the timer isn't called out of reach" {
+  // With two switch times, Monday's early clip is also Friday's, and Friday's is also Monday's.
+  var hall = simple_hall()
+  hall.rooms[0].bookings = [
+    Booking { name: "Yoga", day: :friday, span: span("19:00-20:00"), wanted: 16.0 },
+  ]
+  hall.clips = heating_of([(:monday, span("02:00-03:00"))])
+  hall.timer.capacity = 2
+  tab = open_hall(hall)
+  expect tab.is_visible("1 cold booking") and tab.texts(css(".why")) == []
+  tab.click("Warm up Yoga")
+  expect cold_list(tab) == ["Every booking is warm"]
+}
+
 test "a booking that only the timer's extra heat warms isn't listed" {
   var hall = simple_hall()
   hall.clips = heating_of([(:monday, span("09:00-11:00")), (:friday, span("07:00-08:00"))])
