@@ -114,3 +114,30 @@ test "warming a booking up takes it off the list, and takes no heat away from th
     expect after.by_clips.cold.all(other => before.by_clips.is_cold(other.place))
   }
 }
+
+// The advice stands under the timer's cold list, so that's the list by which it's right or wrong.
+test "heating longer is suggested just when 12 hours of it take a booking off the cold list" {
+  set_time_limit(120s)
+
+  // A hard frost and a small timer leave many bookings near the edge.
+  var hall = Hall { ..varied_hall(each(0..12)), weather: Weather { night: -10, day: -4 } }
+  hall.timer.capacity = each(2, 4)
+  clips = draft(Hall { ..hall, weather: Weather { night: 12, day: 15 } })
+  for entry in Proposal(hall, clips).by_timer.cold {
+    (booking, room) = (entry.booking, hall.rooms[entry.place.room])
+    if booking.wanted > room.thermostat { continue }
+    start = minutes_into_week(booking.day, booking.span.start)
+    var longest = copy clips
+    for minute in start - 720..start + booking.span.minutes() by 5 {
+      of_day = minute.floor_mod(1440)
+      longest.days[minute.floor_mod(7 * 1440) / 1440].add(Span { start: of_day, end: of_day + 5 })
+    }
+
+    can_be_warm = not Proposal(hall, longest).by_timer.is_cold(entry.place)
+    expect (remedy(clips, booking, room, hall.weather) == :heat_longer) == can_be_warm
+
+    var warmer = copy clips
+    warm(edit warmer, booking, room, room.model(), hall.weather)
+    expect Proposal(hall, warmer).by_timer.is_cold(entry.place) != can_be_warm
+  }
+}
