@@ -4,6 +4,8 @@ import ./forecast { forecast }
 import ./hall { Booking, Hall, Room, Weather }
 import ./heat { Degrees, Model }
 import ./schedule { Heating }
+import ./squeeze { propose }
+import ./timer { Timer }
 import ./week { Span, day_minutes, tick_at, tick_minutes }
 
 // The page never suggests heating for longer than this before a booking.
@@ -54,12 +56,23 @@ pub fn warm(edit clips: Heating, booking: Booking, room: Room, model: Model, wea
 
 pub type Remedy = heat_longer | raise_thermostat | out_of_reach
 
-// What it would take to warm a booking that's cold with these clips.
-pub fn remedy(clips: Heating, booking: Booking, room: Room, weather: Weather) -> Remedy {
+// What it would take to warm a booking that's cold on the program for these clips.
+pub fn remedy(
+  clips: Heating,
+  booking: Booking,
+  room: Room,
+  weather: Weather,
+  timer: Timer,
+) -> Remedy {
   if booking.wanted > room.thermostat { return :raise_thermostat }
   var longest = copy clips
   add_clip(edit longest, booking, longest_lead)
-  if is_warm(longest, booking, room, room.model(), weather) { :heat_longer } else { :out_of_reach }
+
+  // The timer only adds heat, so there's no need to search for a program if the clips are enough.
+  model = room.model()
+  can_be_warm = is_warm(longest, booking, room, model, weather)
+    or is_warm(propose(longest, timer).heating(), booking, room, model, weather)
+  if can_be_warm { :heat_longer } else { :out_of_reach }
 }
 
 fn is_warm(clips: Heating, booking: Booking, room: Room, model: Model, weather: Weather) -> Bool {

@@ -1,8 +1,6 @@
 import ./helpers { hall_with, heating_of, span, varied_hall }
 import ./outlook { look_ahead }
 import ./proposal { Proposal }
-import ./squeeze { propose }
-import ./timer { Timer }
 
 const choir = Booking { name: "Choir", day: :thursday, span: span("19:30-21:30"), wanted: 16.0 }
 
@@ -30,13 +28,14 @@ test "a booking that wants more than the thermostat gives is heated to the therm
   hot = Booking { ..choir, wanted: 25.0 }
   hall = hall_with([hot])
   expect draft(hall) == draft(hall_with([Booking { ..choir, wanted: 20.0 }]))
-  expect remedy(draft(hall), hot, hall.rooms[0], hall.weather) == :raise_thermostat
+  expect remedy(draft(hall), hot, hall.rooms[0], hall.weather, hall.timer) == :raise_thermostat
 }
 
 test "heating longer is only suggested if it would work" {
   hall = hall_with([choir])
-  expect remedy(Heating {}, choir, hall.rooms[0], hall.weather) == :heat_longer
-  expect remedy(Heating {}, choir, hall.rooms[0], Weather { night: -15, day: -15 }) == :out_of_reach
+  expect remedy(Heating {}, choir, hall.rooms[0], hall.weather, hall.timer) == :heat_longer
+  expect remedy(Heating {}, choir, hall.rooms[0], Weather { night: -15, day: -15 }, hall.timer)
+    == :out_of_reach
 }
 
 test "a booking that can be warmed is warm on any timer" (
@@ -48,7 +47,7 @@ test "a booking that can be warmed is warm on any timer" (
   hall = Hall { ..hall_with(bookings[..min(bookings.size, 8)].map(it => it)), weather, timer }
   program = propose(draft(hall), timer)
   for entry in look_ahead(hall, program.heating()).cold {
-    expect remedy(Heating {}, entry.booking, hall.rooms[0], weather) != :heat_longer
+    expect remedy(Heating {}, entry.booking, hall.rooms[0], weather, timer) != :heat_longer
   }
 }
 
@@ -106,7 +105,7 @@ test "warming a booking up takes it off the list, and takes no heat away from th
   before = Proposal(hall, clips)
   for entry in before.by_timer.cold {
     room = hall.rooms[entry.place.room]
-    if remedy(clips, entry.booking, room, hall.weather) != :heat_longer { continue }
+    if remedy(clips, entry.booking, room, hall.weather, hall.timer) != :heat_longer { continue }
     var warmer = copy clips
     warm(edit warmer, entry.booking, room, room.model(), hall.weather)
     after = Proposal(hall, warmer)
@@ -134,7 +133,7 @@ test "heating longer is suggested just when 12 hours of it take a booking off th
     }
 
     can_be_warm = not Proposal(hall, longest).by_timer.is_cold(entry.place)
-    expect (remedy(clips, booking, room, hall.weather) == :heat_longer) == can_be_warm
+    expect (remedy(clips, booking, room, hall.weather, hall.timer) == :heat_longer) == can_be_warm
 
     var warmer = copy clips
     warm(edit warmer, booking, room, room.model(), hall.weather)

@@ -93,7 +93,7 @@ view ColdEntry(entry: ColdBooking, on.show) {
     </p>
     <p>{describe(entry)}</p>
     <div class="row">
-      match remedy(plan.clips, booking, room, plan.hall.weather) {
+      match remedy(plan.clips, booking, room, plan.hall.weather, plan.hall.timer) {
         :heat_longer => <button
           class="primary small"
           aria-label="Warm up {booking.name}"
