@@ -1,5 +1,7 @@
 import test_tabs { BrowserTab, css, open_tab, role, wait }
 import ../pages { open_hall, simple_hall }
+import ../rules/hall { Hall }
+import ../rules/helpers { heating_of, span }
 
 with test_tabs
 
@@ -135,4 +137,26 @@ test "leaving the timeline in the middle of a drag leaves the saved clips in for
   tab.press_in(role(:tab, "Timeline"), "end")
   tab.pointer_up()
   expect tab.is_visible("Timer card") and tab.texts(css(".figure strong")) == ["£3.60"]
+}
+
+fn open_three_clips() -> BrowserTab {
+  spans = ["09:00-11:00", "11:10-13:00", "18:00-20:00"]
+  open_hall(Hall { ..simple_hall(), clips: heating_of(spans.map(text => (:monday, span(text)))) })
+}
+
+// Goes back through the page with the keyboard, and presses the control that has this name.
+fn tab_back_and_press(tab: BrowserTab, name: Str) {
+  for _ in 0..10 {
+    tab.press("shift+tab")
+    if tab.is_focused(name) { return tab.press("enter") }
+  }
+
+  panic("the keyboard didn't reach {name}")
+}
+
+test "a day's second clip can be trimmed with the keyboard" {
+  tab = open_three_clips()
+  tab.press_in("Clip 11:10–13:00", "enter")
+  tab_back_and_press(tab, "Off later")
+  expect clips(tab) == ["09:00–11:00", "11:10–13:05", "18:00–20:00"]
 }
