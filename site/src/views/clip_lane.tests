@@ -160,3 +160,23 @@ test "a day's second clip can be trimmed with the keyboard" {
   tab_back_and_press(tab, "Off later")
   expect clips(tab) == ["09:00–11:00", "11:10–13:05", "18:00–20:00"]
 }
+
+test "each button does the same to each clip by the keyboard as by the mouse" {
+  set_time_limit(120s)
+  tab = open_three_clips()
+  before = clips(tab)
+  for times in before {
+    for button in ["On earlier", "On later", "Off earlier", "Off later", "Delete clip"] {
+      tab.click("Clip {times}")
+      tab.click(button)
+      by_mouse = clips(tab)
+      tab.press("ctrl+z")
+      expect clips(tab) == before and before != by_mouse
+
+      tab.press_in("Clip {times}", "enter")
+      tab_back_and_press(tab, button)
+      expect clips(tab) == by_mouse
+      tab.press("ctrl+z")
+    }
+  }
+}
