@@ -14,7 +14,7 @@ The page opens on an example hall. **Start your own** clears it.
 
 1. **Rooms.** Describe up to four rooms, and add a short and a long warm-up that you've watched in each.
 2. **Bookings.** Enter a usual week, with the temperature that each booking wants.
-3. **Timeline.** Scrub or play through the week. The heating clips follow the bookings until you trim one. Drag a clip or its ends, or select it and use the buttons above, the arrow keys and Delete. Escape cancels a drag, and Ctrl+Z undoes any change.
+3. **Timeline.** Scrub or play through the week. The heating clips follow the bookings until you trim one. Drag a clip or its ends, or select it with a click or Enter and use the buttons above. The arrow keys move the clip that has the focus, and Delete removes it. Escape cancels a drag, and Ctrl+Z undoes any change.
 4. **Timer.** Say what the timer holds, and print the card with its settings, the week's cost and any cold bookings.
 
 ## The rules

@@ -77,7 +77,7 @@ test "every screen fits a phone" {
 
   // Selecting a clip mustn't move the track from under a finger.
   before = tab.bounding_box(css(".clip-lane")).y
-  tab.focus("Clip 07:40–11:30")
+  tab.press_in("Clip 07:40–11:30", "enter")
   expect tab.is_visible("Delete clip") and tab.bounding_box(css(".clip-lane")).y == before
   expect not tab.overflows_horizontally(css(".tools"))
 }

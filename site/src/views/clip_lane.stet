@@ -42,6 +42,7 @@ pub view ClipLane() {
   </div>
 }
 
+// The focus doesn't select a clip, since it passes the earlier ones on its way to the buttons.
 view Clip(clip: Span, shown: Span, on.press: Grip) {
   live is_selected = trimming.selected_on(playhead.day) == clip
 
@@ -51,7 +52,6 @@ view Clip(clip: Span, shown: Span, on.press: Grip) {
       aria-label="Clip {shown.label()}"
       aria-pressed={@is_selected}
       on.pointerdown={on.press(:whole)}
-      on.focus={trimming.select(playhead.day, clip)}
       on.keydown={use_key(event, clip)}
     >
       <span>{shown.label()}</span>
