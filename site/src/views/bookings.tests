@@ -118,3 +118,12 @@ test "the undo key can't move a booking from under its open form" {
   for _ in 0..2 { tab.press_in("Add a booking", "ctrl+z") }
   expect cells(tab).size == 11 * 6
 }
+
+test "the focus goes back to the booking that was edited" {
+  tab = open_tab("/")
+  go_to(tab, "Bookings")
+  tab.press_in("Edit Toddler group, Mon 09:30–11:30", "enter")
+  tab.type("Wants (°C)", "17")
+  tab.press("enter")
+  expect tab.is_focused("Edit Toddler group, Mon 09:30–11:30")
+}

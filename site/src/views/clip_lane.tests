@@ -180,3 +180,28 @@ test "each button does the same to each clip by the keyboard as by the mouse" {
     }
   }
 }
+
+test "Delete removes the clip that was just dragged past another" {
+  tab = open_three_clips()
+  drag(tab, 10.0, 15.0)
+  tab.press("delete")
+  expect clips(tab) == ["11:10–13:00", "18:00–20:00"]
+}
+
+test "an arrow key goes on moving a clip that has joined the one before it" {
+  tab = open_three_clips()
+  tab.focus("Clip 11:10–13:00")
+  for _ in 0..4 { tab.press("left") }
+  expect clips(tab) == ["08:50–12:40", "18:00–20:00"]
+}
+
+test "an arrow key stays with its clip while the week is playing" {
+  clips_of_two_days = heating_of([(:monday, span("09:00-11:00")), (:tuesday, span("14:00-15:00"))])
+  tab = open_hall(Hall { ..simple_hall(), clips: clips_of_two_days })
+  tab.type("Playhead", "1380")
+  tab.click("Play")
+  tab.press_in("Clip 09:00–11:00", "right")
+  wait(1s)
+  tab.press("right")
+  expect clips(tab) == ["09:10–11:10"]
+}
