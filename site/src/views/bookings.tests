@@ -1,5 +1,6 @@
 import test_tabs { BrowserTab, css, open_tab, role, wait }
 import ../pages { go_to, open_hall, simple_hall }
+import ../rules/example
 import ../rules/hall { Hall }
 
 with test_tabs
@@ -126,4 +127,18 @@ test "the focus goes back to the booking that was edited" {
   tab.type("Wants (°C)", "17")
   tab.press("enter")
   expect tab.is_focused("Edit Toddler group, Mon 09:30–11:30")
+}
+
+test "any booking keeps the focus when it's saved, in any room" {
+  set_time_limit(120s)
+  tab = open_tab("/")
+  go_to(tab, "Bookings")
+  room = each("Main hall", "Committee room", "Kitchen")
+  for booking in example.village_hall.rooms.flat_map(it => copy it.bookings) {
+    button = "Edit {booking.name}, {booking.day.short} {booking.span.label()}"
+    tab.press_in(button, "enter")
+    tab.type("Room", room)
+    tab.press_in("Save", "enter")
+    expect tab.is_focused(button)
+  }
 }

@@ -205,3 +205,30 @@ test "an arrow key stays with its clip while the week is playing" {
   tab.press("right")
   expect clips(tab) == ["09:10–11:10"]
 }
+
+test "wherever a clip is moved, trimmed or drawn, it's the one that the next key goes to" {
+  set_time_limit(120s)
+  tab = open_three_clips()
+  selected = css(".clip.selected button")
+
+  // These are the middle of each clip, an end, and the empty track.
+  for from in [10.0, 12.0, 19.0, 18.0, 15.0] {
+    for to in [3.0, 10.5, 22.0] {
+      drag(tab, from, to)
+      expect tab.is_focused(selected)
+      tab.click("Undo")
+    }
+  }
+
+  for times in clips(tab) {
+    for key in ["left", "right"] {
+      tab.focus("Clip {times}")
+      for _ in 0..2 {
+        tab.press(key)
+        expect tab.is_focused(selected)
+      }
+
+      for _ in 0..2 { tab.press("ctrl+z") }
+    }
+  }
+}
