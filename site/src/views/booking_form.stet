@@ -12,7 +12,8 @@ const blank = Booking {
 }
 
 // Edits the booking at `place`, or adds one if that's none. Each day that's ticked gets its own.
-pub view BookingForm(place: Place?, on.close) {
+// Saving puts a booking last in its room, and `on.move` tells where that is.
+pub view BookingForm(place: Place?, on.close, on.move: Place) {
   live original: Booking = if place is some(it) {
     saved.hall.booking_at(it) else blank
   } else {
@@ -45,6 +46,7 @@ pub view BookingForm(place: Place?, on.close) {
     })
 
     on.close()
+    on.move(Place { room: room_at, booking: saved.hall.rooms[room_at].bookings.size - ticked.size })
   }
 
   <FormDialog

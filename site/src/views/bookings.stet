@@ -107,7 +107,11 @@ pub view Bookings() {
     match @form {
       :closed => {}
       :adding => <BookingForm place={none} on.close={@form = :closed}/>
-      :editing(place) => <BookingForm place={place} on.close={@form = :closed}/>
+      :editing(place) => <BookingForm
+        place={place}
+        on.close={@form = :closed}
+        on.move={Window.focus("edit-{value.room}-{value.booking}")}
+      />
     }
   </section>
 }
@@ -115,7 +119,12 @@ pub view Bookings() {
 // The next row moves up under the pointer, so the second click of a double one mustn't delete it.
 view RowButtons(row: Row, on.edit) {
   <span class="buttons">
-    <button class="ghost icon small" aria-label="Edit {row.name}, {row.times}" on.click={on.edit()}>
+    <button
+      class="ghost icon small"
+      id="edit-{row.place.room}-{row.place.booking}"
+      aria-label="Edit {row.name}, {row.times}"
+      on.click={on.edit()}
+    >
       <Icon name={icons.pencil}/>
     </button>
     <button

@@ -21,13 +21,18 @@ pub view ClipLane() {
     trimming.begin(playhead.day, hold, minute_under(event))
   }
 
+  fn let_go() {
+    trimming.let_go()
+    focus_selected()
+  }
+
   <div
     class="clip-lane"
     id="clips"
     tabindex="-1"
     on.pointerdown={press(event)}
     on.pointermove={if @pointer == event.id { trimming.move_to(minute_under(event)) }}
-    on.pointerup={if @pointer == event.id { trimming.let_go() }}
+    on.pointerup={if @pointer == event.id { let_go() }}
     on.pointercancel={trimming.cancel()}
   >
     for at, clip in saved.clips.on(playhead.day).spans key at {
@@ -49,6 +54,7 @@ view Clip(clip: Span, shown: Span, on.press: Grip) {
   <Bar span={shown} class="clip" class.selected={@is_selected}>
     <button
       class="plain body"
+      id={if @is_selected { "selected-clip" } else { none }}
       aria-label="Clip {shown.label()}"
       aria-pressed={@is_selected}
       on.pointerdown={on.press(:whole)}
@@ -63,15 +69,25 @@ view Clip(clip: Span, shown: Span, on.press: Grip) {
 
 fn use_key(event: KeyEvent, clip: Span) {
   match event.key {
-    "ArrowLeft" => trimming.nudge(playhead.day, clip, :whole, -1)
-    "ArrowRight" => trimming.nudge(playhead.day, clip, :whole, 1)
+    "ArrowLeft" => move(clip, -1)
+    "ArrowRight" => move(clip, 1)
     "Delete" | "Backspace" => delete(clip)
     "Enter" | " " => trimming.select(playhead.day, clip)
     else => return
   }
 
+  // At midnight, playing would put the next day's clip under the keys.
+  playhead.pause()
   event.prevent_default()
 }
+
+fn move(clip: Span, ticks: Int) {
+  trimming.nudge(playhead.day, clip, :whole, ticks)
+  focus_selected()
+}
+
+// Clips are drawn by their position, so one that passes or joins another leaves the focus behind.
+fn focus_selected() { Window.focus("selected-clip") }
 
 // The focus moves off the clip, or a key that's held would go on to delete the next one.
 fn delete(clip: Span) {
