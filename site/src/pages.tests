@@ -34,3 +34,9 @@ pub fn hall_with_stage() -> Hall {
 }
 
 pub fn go_to(tab: BrowserTab, screen: Str) { tab.click(role(:tab, screen)) }
+
+pub fn click_beside_dialog(tab: BrowserTab) {
+  tab.point_at(role(:dialog), -50.0, 5.0)
+  tab.pointer_down()
+  tab.pointer_up()
+}
