@@ -10,16 +10,10 @@ import ../rules/schedule { Heating }
 var history = undo.History<Hall>.new(max_steps: 200)
 var is_sliding = false
 
-// A form that's open has to close when this goes up, since what it's editing may have moved.
-pub var outside_changes = 0
-
 live store = storage.slot("village-hall", example.village_hall, on.outside_change: hear_other_tab())
 
 // An undo after another tab's change would wipe that change out.
-fn hear_other_tab() {
-  @history.clear()
-  @outside_changes += 1
-}
+fn hear_other_tab() { @history.clear() }
 
 pub live hall = @store.value
 pub live clips = @hall.clips else draft(@hall)

@@ -14,7 +14,7 @@ const blank = Booking {
 // Edits the booking at `place`, or adds one if that's none. Each day that's ticked gets its own.
 // Saving puts a booking last in its room, and `on.move` tells where that is.
 pub view BookingForm(place: Place?, on.close, on.move: Place) {
-  live original: Booking = if place is some(it) {
+  var original: Booking = if place is some(it) {
     saved.hall.booking_at(it) else blank
   } else {
     blank
@@ -27,6 +27,13 @@ pub view BookingForm(place: Place?, on.close, on.move: Place) {
   var end = field_text(@original.span.end)
   var wanted: Comfort? = @original.wanted
   var problem: Text? = none
+
+  // Another tab may have changed the booking, or put a different one in its place.
+  task close_if_stale {
+    run while place is some(it) and saved.hall.booking_at(it) != @original
+
+    on.close()
+  }
 
   fn refuse(reason: Str) { @problem = reason }
 

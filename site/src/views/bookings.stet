@@ -68,12 +68,6 @@ pub view Bookings() {
     is_paged: false,
   )
 
-  task close_stale_form {
-    restart on saved.outside_changes
-
-    @form = :closed
-  }
-
   <section class="panel padded bookings">
     <div class="titled">
       <div>

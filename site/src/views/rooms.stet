@@ -14,12 +14,6 @@ type Form = closed | new_room | room(Size) | warm_up(Size)
 pub view Rooms() {
   var form = Form.closed
 
-  task close_stale_form {
-    restart on saved.outside_changes
-
-    @form = :closed
-  }
-
   <div class="panel rooms">
     <div class="titled padded">
       <div>
