@@ -23,3 +23,63 @@ test "a tab that has missed a new booking doesn't wipe it out" {
   go_to(tab, "Bookings")
   expect tab.texts(css("tbody td:first-child")) == ["Toddlers", "Choir"]
 }
+
+test "no control saves over a change that its tab has missed" {
+  set_time_limit(120s)
+  (screen, presses) = each(
+    ("Timeline", "Undo"),
+    ("Timeline", "Redo"),
+    ("Timeline", "Add a clip"),
+    ("Timeline", "Clips follow the bookings"),
+    ("Timeline", "Warm up Toddlers"),
+    ("Timeline", "Start over > Start an empty hall"),
+    ("Bookings", "Delete Toddlers, Mon 10:00–11:00"),
+    ("Bookings", "Edit Toddlers, Mon 10:00–11:00 > Tue > Save"),
+    ("Timer", "2 switch times, £3.60"),
+  )
+
+  // This leaves a step to undo and one to redo.
+  tab = open_hall(simple_hall())
+  for key in ["right", "left", "left"] { tab.press_in(css(".clip button"), key) }
+  tab.click("Undo")
+
+  go_to(tab, screen)
+  newer = miss_a_change(tab)
+  for control in presses.split_text(" > ") { tab.click(control) }
+  expect tab.stored(:local, "village-hall") == newer
+  expect tab.has_text(css("main > .alert"), "so your last change wasn't made")
+  expect tab.is_visible("2 cold bookings") and tab.is_disabled("Undo")
+}
+
+test "a change that a missed one stopped can be made again" {
+  tab = open_hall(simple_hall())
+  _ = miss_a_change(tab)
+  tab.type("Day temperature", "5")
+  expect tab.value("Day temperature") == "0"
+  tab.type("Day temperature", "5")
+  expect tab.is_visible("0° at night, 5° by day") and tab.count(css(".alert")) == 0
+}
+
+test "a form that a missed change stopped keeps what's in it, and can be saved again" {
+  tab = open_hall(simple_hall())
+  go_to(tab, "Bookings")
+  tab.click("Add a booking")
+  tab.type("Name", "Dance")
+  tab.click("Sat")
+  _ = miss_a_change(tab)
+  tab.click("Save")
+  expect tab.has_text(css("dialog .alert"), "so your last change wasn't made")
+  tab.click("Save")
+  expect tab.texts(css("tbody td:first-child")) == ["Toddlers", "Choir", "Dance"]
+}
+
+test "changes build on each other while storage is full, and are all saved once it has room" {
+  tab = open_hall(simple_hall())
+  tab.set_storage_full(true)
+  tab.type("Day temperature", "5")
+  tab.type("Night temperature", "2")
+  tab.set_storage_full(false)
+  tab.click("Clips follow the bookings")
+  tab.reload()
+  expect tab.is_visible("2° at night, 5° by day") and tab.is_checked("Clips follow the bookings")
+}
