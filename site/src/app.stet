@@ -79,6 +79,7 @@ view Page() {
           "The hall that was saved in this browser couldn't be read, so this is the example."
         </p>
       }
+      if saved.was_refused { <p class="alert warning" role="alert">{saved.refusal}</p> }
       <tabs.Panel id="screens" class="screen">
         match @screen {
           :timeline => <BesideProposal on.show_timeline={show_timeline()}>

@@ -10,6 +10,13 @@ import ../rules/schedule { Heating }
 var history = undo.History<Hall>.new(max_steps: 200)
 var is_sliding = false
 
+// Whether the latest change was refused, because another tab had saved one that this hadn't heard
+// of.
+pub var was_refused = false
+
+pub const refusal =
+  "The hall had been changed in another tab, so your last change wasn't made. Try it again."
+
 live store = storage.slot("village-hall", example.village_hall, on.outside_change: hear_other_tab())
 
 // An undo after another tab's change would wipe that change out.
@@ -21,20 +28,37 @@ pub live is_unreadable = @store.is_unreadable
 pub live can_undo = @history.can_undo()
 pub live can_redo = @history.can_redo()
 
-pub fn change(make_change: fn(edit Hall)) {
+// A change goes by the positions in the hall that's shown, so it can't be made to a newer one.
+fn save(next: Hall) -> Bool {
+  shown = copy @hall
+  is_current = @store.change(it => {
+    if it != shown { return false }
+    it = copy next
+    true
+  })
+
+  @was_refused = not is_current
+  is_current
+}
+
+// Returns false if the change is refused.
+pub fn change(make_change: fn(edit Hall)) -> ignorable Bool {
   settle()
-  slide(make_change)
+  is_made = slide(make_change)
   settle()
+  is_made
 }
 
 // All of a slider's changes are one step to undo, until it's let go and `settle` is called.
-pub fn slide(make_change: fn(edit Hall)) {
-  var changed = copy @hall
+pub fn slide(make_change: fn(edit Hall)) -> Bool {
+  before = copy @hall
+  var changed = copy before
   make_change(edit changed)
-  if changed == @hall { return }
-  if not @is_sliding { @history.record(@hall) }
+  if changed == before { return true }
+  if not save(changed) { return false }
+  if not @is_sliding { @history.record(before) }
   @is_sliding = true
-  @store.set(changed)
+  true
 }
 
 pub fn settle() { @is_sliding = false }
@@ -56,11 +80,11 @@ pub fn warm_up(cold: ColdBooking) {
 pub fn undo() {
   settle()
   var shown = copy @hall
-  if @history.undo(edit shown) { @store.set(shown) }
+  if @history.undo(edit shown) { _ = save(shown) }
 }
 
 pub fn redo() {
   settle()
   var shown = copy @hall
-  if @history.redo(edit shown) { @store.set(shown) }
+  if @history.redo(edit shown) { _ = save(shown) }
 }

@@ -38,8 +38,9 @@ test "no control saves over a change that its tab has missed" {
     ("Timer", "2 switch times, £3.60"),
   )
 
-  // This leaves a step to undo and one to redo.
+  // This leaves a step to undo and one to redo, and the playhead where there's room for a clip.
   tab = open_hall(simple_hall())
+  tab.type("Playhead", "0")
   for key in ["right", "left", "left"] { tab.press_in(css(".clip button"), key) }
   tab.click("Undo")
 

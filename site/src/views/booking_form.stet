@@ -45,13 +45,14 @@ pub view BookingForm(place: Place?, on.close, on.move: Place) {
     span = read_span(@start, @end) catch error { return refuse(explain(error)) }
     comfort = @wanted else return refuse("Give the temperature that it wants, from 5 to 30.")
     room_at = @room
-    saved.change(it => {
+    is_made = saved.change(it => {
       if place is some(old_place) { it.remove_booking(old_place) }
       for day in ticked {
         it.rooms[room_at].bookings.push(Booking { name: title, day, span, wanted: comfort })
       }
     })
 
+    if not is_made { return refuse(saved.refusal) }
     on.close()
     on.move(Place { room: room_at, booking: saved.hall.rooms[room_at].bookings.size - ticked.size })
   }

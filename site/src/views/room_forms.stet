@@ -33,13 +33,13 @@ pub view RoomForm(at: Size?, on.close) {
       walls: @walls,
     }
 
-    saved.change(it => if at is some(index) {
+    is_made = saved.change(it => if at is some(index) {
       it.rooms[index] = copy room
     } else {
       it.rooms.push(copy room)
     })
 
-    on.close()
+    if is_made { on.close() } else { refuse(saved.refusal) }
   }
 
   <FormDialog
@@ -91,8 +91,8 @@ pub view WarmUpForm(at: Size, on.close) {
       (@outside, @from, @to, @minutes) else return refuse("Fill in all four numbers.")
     if last <= first { return refuse("The room has to end warmer than it started.") }
     warm_up = WarmUp { outside: outdoors, from: first, to: last, minutes: length }
-    saved.change(it => it.rooms[at].warm_ups.push(warm_up))
-    on.close()
+    is_made = saved.change(it => it.rooms[at].warm_ups.push(warm_up))
+    if is_made { on.close() } else { refuse(saved.refusal) }
   }
 
   // A phone's decimal keypad has no minus sign, so the fields that can be below zero don't ask for

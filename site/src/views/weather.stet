@@ -10,12 +10,14 @@ pub view WeatherSlider() {
   task follow_weather {
     restart on @weather
 
-    @range = Range { low: @weather.night, high: @weather.day }
+    show_weather()
   }
+
+  fn show_weather() { @range = Range { low: @weather.night, high: @weather.day } }
 
   fn use_range() {
     chosen = Weather { night: @range.low, day: @range.high }
-    saved.slide(it => it.weather = chosen)
+    if not saved.slide(it => it.weather = chosen) { show_weather() }
   }
 
   <section class="weather">
