@@ -84,3 +84,21 @@ test "changes build on each other while storage is full, and are all saved once 
   tab.reload()
   expect tab.is_visible("2° at night, 5° by day") and tab.is_checked("Clips follow the bookings")
 }
+
+// An arrow key that's held for ten seconds makes this many changes.
+const key_repeats = 300
+
+test "starting over can still be undone after a key has been held" {
+  set_time_limit(120s)
+  tab = open_hall(simple_hall())
+  tab.click("Start over")
+  tab.click("Start an empty hall")
+  go_to(tab, "Timeline")
+  tab.click("Add a clip")
+  for press in 0..key_repeats {
+    tab.press_in(css(".clip button"), if press % 2 == 0 { "right" } else { "left" })
+  }
+
+  while tab.is_enabled("Undo") { tab.click("Undo") }
+  expect tab.stored(:local, "village-hall") == json.encode(simple_hall())
+}
