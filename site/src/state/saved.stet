@@ -7,7 +7,8 @@ import ../rules/example
 import ../rules/hall { Hall }
 import ../rules/schedule { Heating }
 
-var history = undo.History<Hall>.new(max_steps: 200)
+// Start over promises that it can be undone until the page is left, so no step is forgotten.
+var history = undo.History<Hall>.new(max_steps: Int(u32.max_value()))
 var is_sliding = false
 
 // Whether the latest change was refused, because another tab had saved one that this hadn't heard
