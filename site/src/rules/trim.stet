@@ -13,6 +13,17 @@ pub fn trim(clip: Span, grip: Grip, ticks: Int) -> Span {
     :whole => result.minutes() == clip.minutes()
   }
 
+  // The part that's held never moves the wrong way or too far.
+  spec moved = if grip == :end { result.end - clip.end } else { result.start - clip.start }
+  claim min(0, 5 * ticks) <= moved <= max(0, 5 * ticks)
+
+  // It only stops short at a midnight, or where the clip is as short as it can be.
+  claim moved == 5 * ticks or match grip {
+    :start => if ticks < 0 { result.start == 0 } else { result.minutes() == 5 }
+    :end => if ticks < 0 { result.minutes() == 5 } else { result.end == 1440 }
+    :whole => if ticks < 0 { result.start == 0 } else { result.end == 1440 }
+  }
+
   minutes = ticks * tick_minutes
   match grip {
     :start => Span { ..clip, start: (clip.start + minutes).clamp(0, clip.end - tick_minutes) }
