@@ -1,5 +1,8 @@
-import ./hall { Booking, Fuel, Weather }
+import ./draft { draft }
+import ./hall { Booking, Fuel, Room, Weather }
+import ./heat { Degrees, Walls }
 import ./helpers { hall_with, heating_of, span }
+import ./warm_ups { WarmUp }
 
 test "the timer's cost and cold bookings are its own, and not the clips'" {
   early = Booking { name: "Early", day: :monday, span: span("09:00-10:00"), wanted: 6.0 }
@@ -13,4 +16,29 @@ test "the timer's cost and cold bookings are its own, and not the clips'" {
   expect proposal.by_clips.pence == 360 and proposal.by_timer.pence == 1080
   expect proposal.by_clips.cold.map(entry => entry.booking.name) == ["Early", "Unheated"]
   expect proposal.by_timer.cold.map(entry => entry.booking.name) == ["Unheated"]
+}
+
+// The proofs don't rule out a panic while forecasting, so this tries the limits of every form.
+test "the most extreme halls that can be entered have an answer" {
+  set_time_limit(120s)
+  quickest = WarmUp { outside: -30.0, from: -30.0, to: 40.0, minutes: 10 }
+  slowest = WarmUp { outside: 40.0, from: -30.0, to: -29.9, minutes: 720 }
+  leakiest = WarmUp { outside: -30.0, from: 39.9, to: 40.0, minutes: 720 }
+  seen: List<WarmUp> = each([quickest], [slowest], [leakiest], [quickest, slowest, leakiest])
+  var hall = hall_with([
+    Booking { name: "First", day: :monday, span: span("00:00-00:05"), wanted: 30.0 },
+    Booking { name: "Last", day: :sunday, span: span("00:00-00:00"), wanted: 5.0 },
+  ])
+  hall.rooms = Walls.all.map(walls => {
+    Room { ..hall.rooms[0], radiators: 500.0, thermostat: 30.0, walls, warm_ups: seen }
+  })
+
+  (night, day) = each((-15, -15), (-15, 20), (20, 20))
+  (hall.weather, hall.fuel) = (Weather { night, day }, Fuel { price: 200.0, efficiency: 30 })
+  outlook = Proposal(hall, draft(hall)).by_timer
+  for week in outlook.forecasts {
+    expect week.air.all(air => Degrees.units(10 * night) <= air <= 30.0)
+    expect week.wall.all(wall => Degrees.units(10 * night) <= wall <= 30.0)
+    expect 0.0 < week.heat_kwh <= 500.0 * F64(outlook.heating.minutes()) / 60.0 + 1e-6
+  }
 }
