@@ -8,13 +8,23 @@ It's written in Stet, whose pages are experimental, and it has only been tried i
     stet test
     stet prove
 
+## Questions for the owner
+
+The brief doesn't settle these. Each says what the page does today.
+
+1. **Can the timer stay on through midnight?** The page assumes not, and asks for an off at 24:00 and an on at 00:00. So with two switch times, heat from 19:00 on Saturday to 01:00 on Sunday becomes 48 hours in place of 6. A timer that just obeys its last switch could do it in 6, and may have no 24:00 to set.
+2. **Does a group that stays off use up switch times?** The page counts none for it, and counts "Every day" once even on a timer with weekdays and a weekend. On a timer that has to be given each block's times, the card could ask for more than it holds.
+3. **Should the hall have a backup?** It's only in this browser, and can't be exported. A browser that's killed can lose the last minute of changes, which Stet's `:unsent` storage would prevent, at the price of moving every saved hall. A save that can't be read is set aside under the key `village-hall.unread` at the next change, and the page can't bring it back.
+4. **Should Warm it up keep the other bookings warm?** It can regroup the days, and so take away extra heat that another booking relied on. That booking is then listed as cold. Preventing it would mean adding clips that he didn't ask for.
+5. **Is the last few percent of the cost worth a slower search?** The proposal has the fewest minutes, and not always the lowest cost, and drafted clips are never shortened. In drawn halls the first cost up to 1.5% more, and the second up to 3%.
+
 ## Using it
 
 The page opens on an example hall. **Start your own** clears it.
 
 1. **Rooms.** Describe up to four rooms, and add a short and a long warm-up that you've watched in each.
 2. **Bookings.** Enter a usual week, with the temperature that each booking wants.
-3. **Timeline.** Scrub or play through the week. The heating clips follow the bookings until you trim one. Drag a clip or its ends, or select it with a click or Enter and use the buttons above. The arrow keys move the clip that has the focus, and Delete removes it. Escape cancels a drag, and Ctrl+Z undoes any change.
+3. **Timeline.** Scrub or play through the week. The heating clips follow the bookings until you trim one. Drag a clip or its ends, or select it with a click or Enter and use the buttons above. The arrow keys move the clip that has the focus, and Delete removes it. Escape cancels a drag, and Ctrl+Z undoes any change since the page was opened, or since another tab last changed the hall.
 4. **Timer.** Say what the timer holds, and print the card with its settings, the week's cost and any cold bookings.
 
 ## The rules
@@ -25,15 +35,18 @@ These are proved, for any hall, clips and timer. The claims are in timer.stet, g
 - **Days in a group have identical settings.** Every day is in exactly one group, and each group is one that the timer can make, such as days in a row.
 - **Every booking that dips below its wanted temperature is listed,** once and in the order of the week, and no other is. Its temperature at the start, its lowest and its cold minutes are those of the forecast. All that goes by readings five minutes apart, from a booking's first moment to its last.
 - **The cold list and the cost are those of the proposed program.** Each room is forecast with that program's settings, its own warm-ups and the hall's weather, and the cost is for the heat in those forecasts. Whether a forecast's temperatures and heat are right is only tested.
-- **The timer is on whenever a clip is.** It only comes on for the start of a clip on one of the group's days, and only goes off for the end of one, to within a step.
+- **The timer is on whenever a clip is.** It only comes on for the start of a clip on one of the group's days, and only goes off for the end of one, to within a step. That it heats through no more gaps than it has to is only tested.
 
-The proofs stop at the `Proposal` that the page draws from. They don't rule out a panic while forecasting, which would leave the page without an answer. A saved hall is checked as it's read, and one that breaks a limit is reported and not used.
+The proofs stop at the `Proposal` that the page draws from. They don't rule out a panic while forecasting, which would leave the page without an answer, though the most extreme halls are tested. A saved hall is checked as it's read, and one that breaks a limit is reported and not used.
 
 These are only tested.
 
 - No other program that the timer can hold covers the clips in fewer minutes. That's compared with a slow model, for every step and kind of group, on clips that needn't be on the steps. It's also compared with an exhaustive search, on days of six slots.
 - The temperatures and the heat used, which are compared with a plain model and with cases worked by hand, and their fit to the warm-ups.
-- The clips that the page drafts, and **Warm it up,** on full weeks in up to four rooms.
+- The clips that the page drafts, and **Warm it up,** on full weeks in up to four rooms. Where the thermostat allows, it's offered just when 12 hours of heat beforehand would take the booking off the timer's cold list.
+- No tab saves over a change that it has missed. It refuses its own change, says so, and shows the newer hall.
+- A form stays open until it's saved or canceled, unless another tab changes the rooms themselves, or changes or moves the booking that it's editing.
+- The keyboard can trim any clip, and the focus stays with a clip that's moved or a booking that's saved.
 - All that the page draws and does, including that it makes its `Proposal` from the saved hall and the clips on the screen, and the costs of other sizes of timer. One test sets a timer from the card's words alone, and checks the cost and the cold bookings against that.
 
 The forecast hasn't been checked against a real building, so treat it as an estimate.
