@@ -20,6 +20,25 @@ pub fn heating_of(clips: [(Day, Span)]) -> Heating {
   heating
 }
 
+// Runs a timer that has these ons and offs, each with its day and its minute. It starts off, and the
+// result is its second week.
+pub fn run_timer(switches: [(Day, Int, Bool)]) -> Heating {
+  var heating = Heating {}, is_on = false
+  for is_second_week in [false, true] {
+    for day in Day.all {
+      for minute in 0..1440 by 5 {
+        for switch in switches {
+          if switch.0 == day and switch.1 == minute { is_on = switch.2 }
+        }
+
+        if is_on and is_second_week { heating.on(day).add(Span { start: minute, end: minute + 5 }) }
+      }
+    }
+  }
+
+  heating
+}
+
 // A hall of one room, with the usual warm-up and 18 kW of radiators.
 pub fn hall_with(bookings: List<Booking>) -> Hall {
   var hall = example.empty_hall()

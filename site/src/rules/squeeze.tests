@@ -97,114 +97,103 @@ test "a program fits its timer and covers each clip" (clips: List<(Day, Span)>, 
   for (day, clip) in clips { expect heating.on(day).covers(clip) }
 }
 
-// The model below cuts a day into six slots, and writes a day's heating as one bit for each.
-const slots = 6
-const slot_minutes = 240
+// Both models rank a program by its minutes, then its switch times, and then its groups.
+type Rank = (Int, Int, Int)
 
-type Pattern = Int where 0 <= it < 64
-type SmallCapacity = Int where 2 <= it <= 10
-
-// Tries every pattern for the first day that's left, and gives it to every set of the other days
-// that it covers. It knows nothing of gaps or groupings.
-fn fewest_slots(needs: [Int], switch_times: Int, edit known: Map<(List<Int>, Int), Int>) -> Int {
-  if needs.is_empty() { return 0 }
-  if known.get((needs.map(need => need), switch_times)) is some(fewest) { return fewest }
-  var fewest = 1000
-  for pattern in 0..64 {
-    all_slots = List.filled_by(slots, slot => slot)
-    used = 2 * all_slots.count(slot => starts_run(pattern, slot))
-    if used > switch_times or (needs[0] & ~pattern) != 0 { continue }
-    for others in 0..(1 << (needs.size - 1)) {
-      var left = List<Int>()
-      for at, need in needs[1..] {
-        if not has_bit(others, at) or (need & ~pattern) != 0 { left.push(need) }
-      }
-
-      heated = (needs.size - left.size) * all_slots.count(slot => has_bit(pattern, slot))
-      fewest = min(fewest, heated + fewest_slots(left, switch_times - used, edit known))
-    }
-  }
-
-  known[(needs.map(need => need), switch_times)] = fewest
-  fewest
+fn rank_proposed(clips: [(Day, Span)], timer: Timer) -> Rank {
+  program = propose(heating_of(clips), timer)
+  (program.heating().minutes(), program.switch_times(), program.groups.size)
 }
 
-test "no program heats for less time" (needs: [Pattern; 7], capacity: SmallCapacity) {
-  set_time_limit(120s)
-  var clips = Heating {}
-  for day in Day.all {
-    for slot in 0..slots {
-      if not has_bit(needs[Int(day)], slot) { continue }
-      clips.on(day).add(Span { start: slot * slot_minutes, end: (slot + 1) * slot_minutes })
-    }
-  }
-
-  program = propose(clips, Timer { capacity, step: :hour, blocks: :any_days })
-  var known = Map<(List<Int>, Int), Int>()
-  expect program.heating().minutes()
-    == slot_minutes * fewest_slots(needs.map(need => Int(need)), capacity, edit known)
-}
-
-// The second model takes any clips and any timer. It knows nothing of gaps or groupings either.
-// Each of its lists has the fewest minutes that 0 spans can do with, then at most 1, and so on.
-const most_spans = most_switch_times / 2
+// The first model takes any clips and any timer, and knows nothing of gaps. Each of its lists has
+// the least cost with no switch times, then with one, and so on. A cost is 8 for each minute and 1
+// for each group.
 const impossible = 1_000_000
 
-// Goes through the day a step at a time, and tries both on and off wherever no clip needs heat.
-fn fewest_for_group(clips: [(Day, Span)], days: Int, step: Int) -> List<Int> {
-  own = clips.filter(((day, _)) => has_bit(days, Int(day)))
-  var ending_off = List.filled(most_spans + 1, 0)
-  var ending_on = List.filled(most_spans + 1, impossible)
-  for start in 0..day_minutes by step {
-    is_needed = own.any(((_, clip)) => clip.start < start + step and start < clip.end)
-    for spans in reverse 0..=most_spans {
-      ending_off[spans] = if is_needed {
-        impossible
-      } else {
-        min(ending_off[spans], ending_on[spans])
-      }
+fn no_costs() -> List<Int> { List.filled(most_switch_times + 1, impossible) }
 
-      if spans > 0 {
-        ending_on[spans] = min(ending_on[spans], ending_off[spans - 1]) + step
-      }
+// What a group costs if its last switch is an off, if that's an on, and if it has none.
+data GroupCosts { off: List<Int>, on: List<Int>, unswitched: Int }
+
+// Goes through the day a step at a time, and tries an on, an off and no switch at each. `needs` has
+// the days that need heat in each step, and `found_on` those that begin with the timer on.
+fn cost_group(needs: [Int], days: Int, found_on: Int) -> GroupCosts {
+  step_cost = 8 * day_minutes / needs.size
+  all_on = step_cost * days.count_ones()
+  var off = no_costs(), on = no_costs(), unswitched = 1
+  for need in needs {
+    for count in reverse 1..=most_switch_times {
+      switched = if count == 1 { unswitched } else { min(off[count - 1], on[count - 1]) }
+      off[count] = if (need & days) == 0 { min(off[count], switched) } else { impossible }
+      on[count] = min(on[count], switched) + all_on
     }
+
+    unswitched += step_cost * found_on.count_ones()
+    if (need & days & ~found_on) != 0 { unswitched = impossible }
   }
 
-  day_count = Day.all.count(day => has_bit(days, Int(day)))
-  List.filled_by(most_spans + 1, spans => min(ending_off[spans], ending_on[spans]) * day_count)
+  GroupCosts { off, on, unswitched }
 }
 
-// Solves every set of days from the smaller ones, by trying each group that can be taken out of it,
-// with each share of the spans.
-fn fewest_minutes(clips: [(Day, Span)], step: Step, blocks: Blocks) -> List<Int> {
-  alone = List.filled_by(128, days => fewest_for_group(clips, days, step.minutes))
-  var fewest: List<List<Int>> = [List.filled(most_spans + 1, 0)]
-  for days in 1..128 {
-    var best = List.filled(most_spans + 1, impossible)
-    for group in 1..=days {
-      if (group & ~days) != 0 or not can_make(blocks, group) { continue }
-      for spans in 0..=most_spans {
-        for share in 0..=spans {
-          best[spans] = min(best[spans], alone[group][share] + fewest[days - group][spans - share])
+// Tries every choice of the days that leave the timer on. For each, it solves every set of days
+// from the smaller ones, by trying each group for the set's first day, with each share of the
+// switches.
+fn least_costs(clips: [(Day, Span)], step: Int, blocks: Blocks) -> List<Int> {
+  needs = List.filled_by(day_minutes / step, at => {
+    bits_of(Day.all.filter(day => {
+      clips.any(
+        ((own, clip)) => own == day and clip.start < (at + 1) * step and at * step < clip.end
+      )
+    }))
+  })
+
+  groups = List.filled_by(127, at => at + 1).filter(group => can_make(blocks, group))
+  var known = Map<(Int, Int), GroupCosts>(), least = no_costs()
+  for left_on in 0..128 {
+    found_on = (2 * left_on) % 128 + left_on / 64
+    var costs = List.filled(128, no_costs())
+    costs[0][0] = 0
+    for group in groups.sorted_by(group => -group.trailing_zeros()) {
+      (found, left) = (found_on & group, left_on & group)
+      if left != found and left != 0 and left != group { continue }
+      if not known.has((group, found)) { known[(group, found)] = cost_group(needs, group, found) }
+      own = known.get((group, found)) else panic("it was just put there")
+      for share in 0..=most_switch_times {
+        cost = if share == 0 {
+          if left == found { own.unswitched } else { impossible }
+        } else if left == group {
+          own.on[share]
+        } else if left == 0 {
+          own.off[share]
+        } else {
+          impossible
+        }
+
+        if cost >= impossible { continue }
+        for later in 0..128 by 2 << group.trailing_zeros() {
+          if (later & group) != 0 { continue }
+          for count in share..=most_switch_times {
+            costs[later + group][count] =
+              min(costs[later + group][count], costs[later][count - share] + cost)
+          }
         }
       }
     }
 
-    fewest.push(best)
+    // A timer with no switch times at all is off.
+    for count in (if left_on == 0 { 0 } else { 1 })..=most_switch_times {
+      least[count] = min(least[count], costs[127][count])
+    }
   }
 
-  fewest[127]
+  least
 }
 
 fn expect_fewest_minutes(clips: [(Day, Span)], step: Step, blocks: Blocks, capacities: [Capacity]) {
-  fewest = fewest_minutes(clips, step, blocks)
+  costs = least_costs(clips, step.minutes, blocks)
+  ranks = List.filled_by(costs.size, count => (costs[count] / 8, count, costs[count] % 8))
   for capacity in capacities {
-    program = propose(heating_of(clips), Timer { capacity, step, blocks })
-    minutes = program.heating().minutes()
-    expect minutes == fewest[capacity / 2]
-
-    // No program with fewer switch times is as good.
-    expect program.switch_times() == 2 * fewest.count(other => other > minutes)
+    expect rank_proposed(clips, Timer { capacity, step, blocks }) == ranks[..=capacity].min()
   }
 }
 
@@ -214,6 +203,96 @@ test "no program heats for less time, whatever the clips and the timer" (
 ) {
   set_time_limit(120s)
   expect_fewest_minutes(clips, timer.step, timer.blocks, [timer.capacity])
+}
+
+// These days have six slots, with a bit for each. Many of them run into each other, and many tie.
+type Pattern = Int where 0 <= it < 64
+type SmallCapacity = Int where 2 <= it <= 10
+
+fn slot_clips(needs: [Pattern; 7]) -> List<(Day, Span)> {
+  var clips = List<(Day, Span)>()
+  for day in Day.all {
+    for slot in 0..6 {
+      if has_bit(needs[Int(day)], slot) {
+        clips.push((day, Span { start: slot * 240, end: (slot + 1) * 240 }))
+      }
+    }
+  }
+
+  clips
+}
+
+test "no program heats for less time" (needs: [Pattern; 7], capacity: SmallCapacity) {
+  set_time_limit(120s)
+  expect_fewest_minutes(slot_clips(needs), :hour, :any_days, [capacity])
+}
+
+// The second model doesn't choose the nights beforehand. It tries every program whose switches are
+// at the start of a slot or at 23:00, and runs the timer. Here a day has a bit for each hour.
+data Hours { switched: Int, heated: Int, switch_times: Int }
+
+fn all_settings(capacity: Int) -> List<Hours> {
+  var all: List<Hours> = [Hours { switched: 0, heated: 0, switch_times: 0 }]
+  for hour in [0, 4, 8, 12, 16, 20, 23] {
+    rest = (1 << 24) - (1 << hour)
+    for before in all.filter(it => it.switch_times < capacity) {
+      for heated in [before.heated | rest, before.heated & ~rest] {
+        all.push(Hours {
+          switched: before.switched | rest,
+          heated,
+          switch_times: before.switch_times + 1,
+        })
+      }
+    }
+  }
+
+  all.sorted_by(it => it.switch_times)
+}
+
+// A week that has been run up to some day.
+data Run { day: Int, began_on: Bool, is_on: Bool, minutes: Int, groups: List<Hours> }
+
+fn run_rest(run: Run, needs: [Int], settings: [Hours], capacity: Int, edit best: Rank) {
+  used = run.groups.sum(group => group.switch_times)
+  at_best =
+    (run.minutes + 60 * needs[run.day..].sum(hours => hours.count_ones()), used, run.groups.size)
+  if at_best >= best { return }
+  if run.day == 7 {
+    if run.is_on == run.began_on and (used > 0 or not run.is_on) { best = at_best }
+    return
+  }
+
+  // The day either joins one of the groups so far, or starts its own.
+  need = needs[run.day]
+  affordable = settings[..settings.partition_point(it => used + it.switch_times <= capacity)]
+  for at, hours in run.groups + affordable {
+    heated = if run.is_on { hours.heated | ((1 << 24) - 1 - hours.switched) } else { hours.heated }
+    if (need & ~heated) != 0 { continue }
+    var next = Run { ..run, day: run.day + 1, is_on: has_bit(heated, 23) }
+    next.minutes += 60 * heated.count_ones()
+    if at >= run.groups.size { next.groups.push(hours) }
+    run_rest(next, needs, settings, capacity, edit best)
+  }
+}
+
+test "no program of up to four switch times does better when it's run" (needs: [Pattern; 7]) {
+  set_time_limit(120s)
+  hours = needs.map(need => [0, 1, 2, 3, 4, 5].sum(slot => if has_bit(need, slot) {
+    15 << (4 * slot)
+  } else {
+    0
+  }))
+
+  var best: Rank = (impossible, 0, 0)
+  for capacity in 2..=4 {
+    for is_on in [false, true] {
+      monday = Run { day: 0, began_on: is_on, is_on, minutes: 0, groups: [] }
+      run_rest(monday, hours, all_settings(capacity), capacity, edit best)
+    }
+
+    expect rank_proposed(slot_clips(needs), Timer { capacity, step: :hour, blocks: :any_days })
+      == best
+  }
 }
 
 // Generated spans are mostly long, and run together. These are short, so they leave many gaps.
@@ -227,6 +306,17 @@ fn busy_week(seed: Int) -> List<(Day, Span)> {
     )
   }
 
+  // Some nights have heat that runs through midnight, or that only reaches it from one side.
+  for _ in 0..rng.below(4) {
+    (day, evening, morning) = (Day.all[rng.below(7)], 5 * rng.below(40), 5 * rng.below(40))
+    sides = rng.below(4)
+    if sides != 0 {
+      clips.push((day.previous(), Span { start: 1435 - evening, end: 1440 }))
+    }
+
+    if sides != 1 { clips.push((day, Span { start: 0, end: 5 + morning })) }
+  }
+
   clips
 }
 
@@ -235,6 +325,6 @@ test "no program heats a busy week for less time, on each kind of timer" {
   (step, blocks) = (each(Step.all), each(Blocks.all))
   for week in 0..10 {
     clips = busy_week(100 * step.minutes + 10 * Int(blocks) + week)
-    expect_fewest_minutes(clips, step, blocks, [2, 3, 4, 7, 10, 14, 19, 20])
+    expect_fewest_minutes(clips, step, blocks, [2, 3, 4, 5, 7, 10, 14, 19, 20])
   }
 }

@@ -2,7 +2,7 @@ import test_tabs { BrowserTab, css }
 import ../pages { go_to, open_hall, simple_hall }
 import ../rules/draft { draft }
 import ../rules/hall { Hall, Weather }
-import ../rules/helpers { days_of, heating_of, span, varied_hall }
+import ../rules/helpers { days_of, heating_of, run_timer, span, varied_hall }
 import ../rules/outlook { look_ahead, pounds_text }
 import ../rules/schedule { Heating }
 import ../rules/week { Day, length_text }
@@ -106,28 +106,41 @@ test "showing a cold booking goes back to the timeline" {
 
 // Sets a timer from the card's words alone, as the caretaker would, and expects it to have room.
 fn set_from_card(tab: BrowserTab, hall: Hall) -> Heating {
-  var heating = Heating {}, group = List<Day>(), set_days = List<Day>(), switch_times = 0
+  var switches = List<(Day, Int, Bool)>(), group = List<Day>(), set_days = List<Day>()
+  var switch_times = 0, latest = -1
   for line in card(tab) {
-    if line.strip_prefix("On ") is some(times) {
-      setting = span(times.replace(", off ", "-").replace("24:00", "00:00"))
-      expect setting.start % hall.timer.step.minutes == 0
-        and setting.end % hall.timer.step.minutes == 0
-      switch_times += 2
-      for day in group { heating.on(day).add(setting) }
-    } else if line != "Off all day" {
-      group = days_of(line)
+    if line == "Off all day" { continue }
+    if not line.starts_with("On ") and not line.starts_with("Off ") {
+      (group, latest) = (days_of(line), -1)
       set_days.extend(group)
+      continue
+    }
+
+    for words in line.lower_ascii().split_text(", ") {
+      (kind, some(time)) = words.cut(' ') else panic("a switch needs a time")
+      expect kind is "on" | "off" and time < "24:00"
+      minute = span("{time}-00:00").start
+      expect minute > latest and minute % hall.timer.step.minutes == 0
+      (latest, switch_times) = (minute, switch_times + 1)
+      for day in group { switches.push((day, minute, kind == "on")) }
     }
   }
 
   expect set_days.map(day => Int(day)).sorted() == [0, 1, 2, 3, 4, 5, 6]
   expect switch_times <= hall.timer.capacity
   expect tab.texts(css(".switch-times")) == ["{switch_times} of {hall.timer.capacity} switch times"]
-  heating
+  run_timer(switches)
 }
 
 fn expect_card_to_add_up(tab: BrowserTab, hall: Hall) {
-  outlook = look_ahead(hall, set_from_card(tab, hall))
+  heating = set_from_card(tab, hall)
+  clips = hall.clips else panic("the clips are set by hand")
+  for day in Day.all {
+    expect clips.on(day).spans.all(clip => heating.on(day).covers(clip))
+  }
+
+  outlook = look_ahead(hall, heating)
+  expect tab.has_text(css(".cost"), "On for {length_text(heating.minutes())},")
   expect tab.texts(css(".figure strong")) == [pounds_text(outlook.pence)]
   expect tab.texts(css(".cold-list li strong"))
     == outlook.cold.map(entry => copy entry.booking.name)
