@@ -4,6 +4,7 @@ import ./grouping { Blocks }
 import ./hall { Booking, Fuel, Hall, Room, Weather }
 import ./heat { Degrees, Walls }
 import ./schedule { Heating, Step }
+import ./switches { Switch }
 import ./timer { Timer }
 import ./warm_ups { WarmUp }
 import ./week { Day, Span }
@@ -19,6 +20,10 @@ pub fn heating_of(clips: [(Day, Span)]) -> Heating {
   for (day, clip) in clips { heating.on(day).add(clip) }
   heating
 }
+
+pub fn on(hour: Int) -> Switch { Switch { minute: 60 * hour, is_on: true } }
+
+pub fn off(hour: Int) -> Switch { Switch { minute: 60 * hour, is_on: false } }
 
 // Runs a timer that has these ons and offs, each with its day and its minute. It starts off, and the
 // result is its second week.
