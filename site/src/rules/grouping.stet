@@ -93,6 +93,15 @@ pub fn Blocks.allows(self, candidate: Grouping) -> Bool {
   }
 }
 
+// The same, for one group.
+pub fn Blocks.can_make(self, days: [Day]) -> Bool {
+  match self {
+    :any_days => true
+    :days_in_a_row => is_run(days)
+    :five_and_two => is_run(days) and is_block(days)
+  }
+}
+
 fn is_run(days: [Day]) -> Bool {
   (first, last) = (days.first() else return false, days.last() else return false)
   Int(last) - Int(first) == days.size - 1
@@ -102,6 +111,35 @@ fn is_block(run: [Day]) -> Bool {
   (run.first(), run.last()) is (some(:monday), some(:friday | :sunday))
     | (some(:saturday), some(:sunday))
 }
+
+// Some days, with a bit for each. Monday's is the lowest.
+pub type DaySet = Int where 0 <= it < day_sets
+pub const day_sets = 128
+pub const every_day = day_sets - 1
+
+pub fn list_days(days: DaySet) -> List<Day> { Day.all.filter(day => (days >> Int(day)) % 2 == 1) }
+
+pub fn days_after(days: DaySet) -> DaySet { days * 2 % day_sets + days / 64 }
+
+pub fn days_before(days: DaySet) -> DaySet { days / 2 + days % 2 * 64 }
+
+// The groups that this kind of timer can make.
+pub fn Blocks.groups(self) -> [DaySet] { groups_by_blocks[Int(self)] }
+
+// Those that the week's first day outside `done` could be in, with no day that's in `done`.
+pub fn Blocks.next_groups(self, done: DaySet) -> [DaySet] { next_by_blocks[Int(self)][done] }
+
+const groups_by_blocks: List<List<DaySet>> = Blocks.all.map(blocks => {
+  List
+    .filled_by(every_day, at => DaySet(every_day - at))
+    .filter(days => blocks.can_make(list_days(days)))
+})
+
+const next_by_blocks: List<List<List<DaySet>>> = groups_by_blocks.map(groups => {
+  List.filled_by(day_sets, done => {
+    groups.filter(days => (days & done) == 0 and days.trailing_zeros() == (~done).trailing_zeros())
+  })
+})
 
 // Names some days as a person would, such as "Mon–Wed, Sat".
 pub fn label(days: [Day]) -> Text {

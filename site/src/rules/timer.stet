@@ -10,6 +10,8 @@ pub const most_switch_times = 20
 // Every timer can switch on and off once.
 pub type Capacity = Int where 2 <= it <= most_switch_times
 
+pub type SwitchCount = Int where 0 <= it <= most_switch_times
+
 // `capacity` counts the on times and the off times, for all the groups together.
 pub data Timer { capacity: Capacity, step: Step, blocks: Blocks }
 pub Timer is Json

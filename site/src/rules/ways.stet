@@ -5,7 +5,8 @@
 // that could be the first is tried.
 import ./schedule { Schedule }
 import ./switches { Switch, SwitchTime }
-import ./week { Minute, day_minutes }
+import ./timer { Capacity, SwitchCount }
+import ./week { Minute, WeekMinutes, day_minutes }
 
 pub type DayCount = Int where 0 <= it <= 7
 
@@ -27,21 +28,26 @@ pub fn Demand.new(need: Schedule) -> Demand {
 }
 
 // The timer goes off for the first gap, and then for as many of the widest after it as it can.
-pub type Way { first: Gap, pub readonly switch_times: Int, pub readonly minutes: Int }
+pub type Way {
+  first: Gap,
+  pub readonly switch_times: SwitchCount,
+  pub readonly minutes: WeekMinutes,
+}
 
-// Lists the way with the fewest minutes for each number of switch times. The days that begin off
-// need the timer to be on by `deadline`.
+// Lists the way with the fewest minutes for each number of switch times that saves any. The days
+// that begin off need the timer to be on by `deadline`.
 pub fn Demand.ways(
   self,
   days: DayCount,
   began_on: DayCount,
   deadline: SwitchTime,
-  capacity: Int,
+  capacity: Capacity,
 ) -> List<Way> {
   var best = List<Way>()
-  @try_first(Gap { off: deadline, on: deadline }, days, began_on, capacity, edit best)
+  latest = min(deadline, @end)
+  @try_first(Gap { off: latest, on: latest }, days, began_on, capacity, edit best)
   for gap in @widest_first {
-    if gap.on <= deadline { @try_first(gap, days, began_on, capacity, edit best) }
+    if gap.on <= latest { @try_first(gap, days, began_on, capacity, edit best) }
   }
 
   best
@@ -52,25 +58,21 @@ fn Demand.try_first(
   first: Gap,
   days: DayCount,
   began_on: DayCount,
-  capacity: Int,
+  capacity: Capacity,
   edit best: List<Way>,
 ) {
-  var way = Way {
-    first,
-    switch_times: [first.off < first.on, first.on < @end, @end < day_minutes].count(
-      is_used => is_used
-    ),
-    minutes: began_on * first.off + days * (@end - first.on),
-  }
-
-  if way.switch_times > capacity { return }
-  keep(edit best, way)
+  var switch_times = 0, heated = @end - first.on
+  if first.off < first.on { switch_times += 1 }
+  if first.on < @end { switch_times += 1 }
+  if @end < day_minutes { switch_times += 1 }
+  if switch_times > capacity { return }
+  keep(edit best, Way { first, switch_times, minutes: began_on * first.off + days * heated })
   for gap in @widest_first {
-    if way.switch_times + 2 > capacity { return }
+    if switch_times + 2 > capacity { return }
     if gap.off <= first.on { continue }
-    way.switch_times += 2
-    way.minutes -= days * (gap.on - gap.off)
-    keep(edit best, way)
+    switch_times += 2
+    heated -= gap.on - gap.off
+    keep(edit best, Way { first, switch_times, minutes: began_on * first.off + days * heated })
   }
 }
 

@@ -18,11 +18,15 @@ pub fn Day.previous(self) -> Day { Day.all[(Int(self) + 6) % 7] }
 // Everything happens on a tick of five minutes, which is also how often temperatures are forecast.
 pub const tick_minutes = 5
 pub const day_minutes = 24 * 60
+pub const week_minutes = 7 * day_minutes
 pub const day_ticks = day_minutes / tick_minutes
 pub const week_ticks = 7 * day_ticks
 
 // Minutes since midnight. The last one, 24:00, is the midnight that ends the day.
 pub type Minute = Int where 0 <= it <= day_minutes and it % tick_minutes == 0
+
+// How long some days are heated for in a week.
+pub type WeekMinutes = Int where 0 <= it <= week_minutes
 
 // Counts the ticks from the start of Monday.
 pub fn tick_at(day: Day, minute: Minute) -> Int { Int(day) * day_ticks + minute / tick_minutes }
