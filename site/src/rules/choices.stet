@@ -112,3 +112,12 @@ pub fn Choices.switches(self, choice: Choice, left_on: DaySet) -> List<Switch> {
   way = choice.way else return []
   @needs[choice.days].demand((choice.days & left_on) != 0).switches(way)
 }
+
+pub fn Choices.all(self) -> List<Choice> {
+  var all = List<Choice>()
+  for entry in @by_key {
+    if entry is some(choices) { all.extend(choices) }
+  }
+
+  all
+}

@@ -117,7 +117,9 @@ pub type DaySet = Int where 0 <= it < day_sets
 pub const day_sets = 128
 pub const every_day = day_sets - 1
 
-pub fn list_days(days: DaySet) -> List<Day> { Day.all.filter(day => (days >> Int(day)) % 2 == 1) }
+pub fn has_day(days: DaySet, day: Day) -> Bool { (days >> Int(day)) % 2 == 1 }
+
+pub fn list_days(days: DaySet) -> List<Day> { Day.all.filter(day => has_day(days, day)) }
 
 pub fn days_after(days: DaySet) -> DaySet { days * 2 % day_sets + days / 64 }
 
