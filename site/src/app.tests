@@ -16,9 +16,10 @@ test "an empty hall starts at its rooms, needs no heat, and can be undone" {
   tab.click("Start your own")
   tab.click("Start an empty hall")
   expect tab.is_visible("Rooms and warm-ups") and tab.is_visible("No bookings yet")
-  expect tab.texts(css(".settings :is(dt, dd), .figure strong")) == ["Every day", "Off", "£0.00"]
+  expect tab.texts(css(".settings :is(dt, dd), .figure strong"))
+    == ["Every day", "Nothing to set", "£0.00"]
   go_to(tab, "Timer")
-  expect tab.texts(css("figcaption > *")) == ["Every day", "Off all day"]
+  expect tab.texts(css("figcaption > *")) == ["Every day", "Nothing to set"]
   go_to(tab, "Timeline")
   expect tab.is_checked("Clips follow the bookings")
   tab.click("Undo")

@@ -23,12 +23,12 @@ test "a day whose clip runs until 24:00 always leaves the timer on" {
 test "a group's choices go by how its days begin and end" {
   expect listed(sunday, saturday) == [("Off 01:00", 1)]
   expect listed(sunday, saturday | sunday)
-    == [("", 24), ("On 23:00", 24), ("Off 01:00; On 23:00", 2)]
+    == [("Nothing to set", 24), ("On 23:00", 24), ("Off 01:00; On 23:00", 2)]
   expect listed(saturday | sunday, saturday | sunday)
     == [("On 19:00", 29), ("Off 01:00; On 19:00", 11)]
 }
 
 test "days that end differently can only share a group that has nothing to set" {
   expect listed(saturday | sunday, saturday) == []
-  expect listed(0b0100001, 0b0110000) == [("", 24)]
+  expect listed(0b0100001, 0b0110000) == [("Nothing to set", 24)]
 }

@@ -9,25 +9,6 @@ pub spec fn is_in_order(days: [Day]) -> Bool {
   }
 }
 
-pub type Grouping { pub readonly groups: List<List<Day>> }
-  claim @groups.size <= 7 and every days in @groups { is_in_order(days) }
-  // Every day is in exactly one group.
-  claim every day: Day { @groups.count(days => days.has(day)) == 1 }
-
-// This runs as the page is built, so a mistake in `list_all` would stop the build.
-fn Grouping.checked(take groups: List<List<Day>>) -> Grouping {
-  is_partition = Day.all.all(day => groups.count(days => days.has(day)) == 1)
-  if not is_partition or groups.size > 7 { panic("a day was lost or repeated") }
-  for days in groups {
-    if days.is_empty() { panic("a group is empty") }
-    for at in 1..days.size {
-      if Int(days[at - 1]) >= Int(days[at]) { panic("a group is out of order") }
-    }
-  }
-
-  Grouping { groups }
-}
-
 // Which days a timer lets you group together.
 pub table Blocks | label: Str {
   any_days       | "Any days"
@@ -38,7 +19,7 @@ pub table Blocks | label: Str {
 pub Blocks is Json
 
 // Whether this kind of timer can make these days a group. The claims go by this, and the search
-// goes by `allows`.
+// goes by `can_make`.
 pub spec fn can_group(blocks: Blocks, days: [Day]) -> Bool {
   match blocks {
     :any_days => true
@@ -59,42 +40,15 @@ pub spec fn can_group(blocks: Blocks, days: [Day]) -> Bool {
   }
 }
 
-pub fn whole_week() -> Grouping {
-  Grouping { groups: [[:monday, :tuesday, :wednesday, :thursday, :friday, :saturday, :sunday]] }
-}
-
-// There are 877 of these, which is few enough to try them all.
-pub const all: List<Grouping> = list_all()
-
-// Each day in turn either joins one of the groups so far, or starts its own.
-fn list_all() -> List<Grouping> {
-  var so_far: List<List<List<Day>>> = [[]]
-  for day in Day.all {
-    so_far =
-      so_far.flat_map(groups => List.filled_by(groups.size + 1, at => joined(groups, at, day)))
-  }
-
-  so_far.map(groups => Grouping.checked(groups))
-}
-
-fn joined(take groups: List<List<Day>>, at: Int, day: Day) -> List<List<Day>> {
-  if at == groups.size { groups.push([day]) } else { groups[at].push(day) }
-  groups
-}
-
 // Any timer can treat the whole week alike.
-pub fn Blocks.allows(self, candidate: Grouping) -> Bool {
-  claim result == every days in candidate.groups { can_group(self, days) }
-
-  match self {
-    :any_days => true
-    :days_in_a_row => candidate.groups.all(days => is_run(days))
-    :five_and_two => candidate.groups.all(days => is_run(days) and is_block(days))
-  }
-}
-
-// The same, for one group.
 pub fn Blocks.can_make(self, days: [Day]) -> Bool {
+  claim result == (is_in_order(days) and can_group(self, days))
+
+  if days.is_empty() { return false }
+  for at in 1..days.size {
+    if Int(days[at - 1]) >= Int(days[at]) { return false }
+  }
+
   match self {
     :any_days => true
     :days_in_a_row => is_run(days)

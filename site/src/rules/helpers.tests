@@ -25,8 +25,8 @@ pub fn on(hour: Int) -> Switch { Switch { minute: 60 * hour, is_on: true } }
 
 pub fn off(hour: Int) -> Switch { Switch { minute: 60 * hour, is_on: false } }
 
-// Runs a timer that has these ons and offs, each with its day and its minute. It starts off, and the
-// result is its second week.
+// Runs a timer that has these ons and offs, each with its day and its minute. It starts off, and
+// the result is its second week.
 pub fn run_timer(switches: [(Day, Int, Bool)]) -> Heating {
   var heating = Heating {}, is_on = false
   for is_second_week in [false, true] {

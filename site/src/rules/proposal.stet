@@ -4,7 +4,7 @@ import ./hall { Hall, Place }
 import ./outlook { Outlook, follows_from, look_ahead }
 import ./schedule { Heating }
 import ./squeeze { propose, serves }
-import ./timer { Program }
+import ./timer { Program, obeys }
 import ./week { Minute }
 
 // Other files can't change one part of this, so the parts can't get out of step.
@@ -17,12 +17,10 @@ pub type Proposal {
 }
   // The program is the one that's proposed for this hall's timer, and it covers these clips.
   claim @program == propose(@clips, @hall.timer)
-  claim @program.timer == @hall.timer and serves(@program.groups, @clips)
+  claim @program.timer == @hall.timer and serves(@by_timer.heating, @clips)
 
-  // On each day, `by_timer` is heated by the settings of that day's group.
-  claim every group in @program.groups {
-    every day in group.days { @by_timer.heating.on(day) == group.schedule }
-  }
+  // `by_timer` is heated as a timer with the program's settings would heat it.
+  claim obeys(@by_timer.heating, @program.groups)
 
   claim follows_from(@by_timer, @hall, @program.heating())
   claim follows_from(@by_clips, @hall, @clips)

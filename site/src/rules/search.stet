@@ -6,12 +6,11 @@
 import ./choices { Choice, Choices }
 import ./grouping { DaySet, day_sets, every_day, has_day, list_days }
 import ./schedule { Heating }
-import ./switches { Switch }
-import ./timer { SwitchCount, Timer, most_switch_times }
+import ./timer { Group, SwitchCount, Timer, most_switch_times }
 import ./week { Day, WeekMinutes, week_minutes }
 
 // Returns none if the timer has to be on all week.
-pub fn search(clips: Heating, timer: Timer) -> List<(List<Day>, List<Switch>)>? {
+pub fn search(clips: Heating, timer: Timer) -> List<Group>? {
   choices = Choices(clips, timer)
   floors = list_floors(choices, timer)
   var best: (Plan, DaySet)? = none
@@ -23,7 +22,10 @@ pub fn search(clips: Heating, timer: Timer) -> List<(List<Day>, List<Switch>)>? 
   }
 
   (plan, left_on) = try best
-  plan.groups.map(choice => (list_days(choice.days), choices.switches(choice, left_on)))
+  plan.groups.map(choice => Group {
+    days: list_days(choice.days),
+    switches: choices.switches(choice, left_on),
+  })
 }
 
 // Some groups, which may not have all of the week's days yet.

@@ -7,7 +7,7 @@ import ./timer { Capacity }
 fn found(clips: [(Day, Str)], capacity: Capacity, blocks: Blocks) -> List<Text> {
   heating = heating_of(clips.map(((day, text)) => (day, span(text))))
   groups = search(heating, Timer { capacity, step: :hour, blocks }) else return []
-  groups.map(((days, switches)) => "{grouping.label(days)}: {lines(switches).join("; ")}".trim())
+  groups.map(group => "{grouping.label(group.days)}: {lines(group.switches).join("; ")}")
 }
 
 const dance: List<(Day, Str)> = [(:saturday, "19:00-00:00"), (:sunday, "00:00-01:00")]
@@ -27,7 +27,7 @@ test "days that stay on and days that stay off share a group with nothing to set
     (:sunday, "00:00-10:00"),
   ]
   expect found(clips, 4, :any_days)
-    == ["Mon–Thu, Sat:", "Fri: On 09:00, off 12:00; On 18:00", "Sun: Off 10:00"]
+    == ["Mon–Thu, Sat: Nothing to set", "Fri: On 09:00, off 12:00; On 18:00", "Sun: Off 10:00"]
 }
 
 test "of two programs that tie, the earlier days go together" {
@@ -35,7 +35,7 @@ test "of two programs that tie, the earlier days go together" {
     (:monday, "09:00-10:00"), (:tuesday, "10:00-11:00"), (:wednesday, "11:00-12:00"),
   ]
   expect found(clips, 4, :any_days)
-    == ["Mon, Tue: On 09:00, off 11:00", "Wed: On 11:00, off 12:00", "Thu–Sun:"]
+    == ["Mon, Tue: On 09:00, off 11:00", "Wed: On 11:00, off 12:00", "Thu–Sun: Nothing to set"]
 }
 
 test "nothing is found for clips that fill the week" {

@@ -1,28 +1,35 @@
 // Squeezes a week of heating clips into the few switch times that a timer holds.
 //
 // The timer has to be on whenever a clip is, so the only way to save switch times is to heat more:
-// by giving several days the same times, or by staying on through a gap between two clips. For one
-// grouping of the days it's best to close the cheapest gaps first, and every grouping is tried.
-import ./grouping { Grouping, can_group }
-import ./schedule { Heating, Schedule, Step }
-import ./timer { Group, Program, Timer, count_switch_times }
-import ./week { Day, Span }
+// by giving several days the same times, or by staying on through a gap or a night. `search` finds
+// the best way, and nothing that's claimed here relies on it, since its answer is checked.
+import ./schedule { Heating, Step }
+import ./search { search }
+import ./switches { Switch, SwitchTime }
+import ./timer { Group, Program, Timer }
+import ./week { Day, Minute, Span, day_minutes }
 
-// No clip is cut short or left out, on any day of its group.
-pub spec fn serves(groups: [Group], clips: Heating) -> Bool {
-  every group in groups {
-    every day in group.days {
-      every clip in clips.on(day).spans { group.schedule.covers(clip) }
+// No clip is cut short or left out.
+pub spec fn serves(heating: Heating, clips: Heating) -> Bool {
+  every day: Day {
+    every minute: Int {
+      if clips.on(day).is_on(minute) { heating.on(day).is_on(minute) }
     }
   }
 }
 
 // The timer only comes on for a clip of one of the group's days, less than a step before it starts,
-// and it goes off less than a step after one ends. So a group that has no clips stays off.
-spec fn hugs(schedule: Schedule, days: [Day], clips: Heating, step: Step) -> Bool {
-  every span in schedule.spans {
-    starts_for_a_clip(span.start, days, clips, step)
-      and ends_for_a_clip(span.end, days, clips, step)
+// or else at the day's last step. It goes off less than a step after one ends, or else at 00:00.
+spec fn is_thrifty(groups: [Group], clips: Heating, step: Step) -> Bool {
+  every group in groups {
+    every switch in group.switches {
+      if switch.is_on {
+        switch.minute == 1440 - step.minutes
+          or starts_for_a_clip(switch.minute, group.days, clips, step)
+      } else {
+        switch.minute == 0 or ends_for_a_clip(switch.minute, group.days, clips, step)
+      }
+    }
   }
 }
 
@@ -38,28 +45,20 @@ spec fn ends_for_a_clip(off: Int, days: [Day], clips: Heating, step: Step) -> Bo
   }
 }
 
-spec fn is_thrifty(groups: [Group], clips: Heating, step: Step) -> Bool {
-  every group in groups { hugs(group.schedule, group.days, clips, step) }
-}
-
 // Finds the program that covers every clip with the fewest minutes of heating.
 pub fn propose(clips: Heating, timer: Timer) -> Program {
   claim result.timer == timer
-  claim serves(result.groups, clips)
+  claim serves(result.heating(), clips)
   claim is_thrifty(result.groups, clips, timer.step)
 
   // There's always a proposal, however many clips there are and however small the timer is.
   claim never panics
   claim terminates
 
-  var best = fit(grouping.whole_week(), clips, timer) else panic("one group always fits")
-  for candidate in grouping.all {
-    if not timer.blocks.allows(candidate) { continue }
-    program = fit(candidate, clips, timer) else continue
-    if rank(program) < rank(best) { best = program }
-  }
-
-  best
+  plain = treat_days_alike(clips, timer)
+  groups = search(clips, timer) else return plain
+  found = Program.checked(timer, groups) else return plain
+  if follows_clips(found, clips) and rank(found) < rank(plain) { found } else { plain }
 }
 
 // The squeeze never takes heat away: at any minute when a clip is on, so is the timer.
@@ -69,79 +68,58 @@ pub proof fn keeps_the_heat_on(clips: Heating, timer: Timer, day: Day, minute: I
 
 // Of two programs that heat for as long, the better is the one that's less trouble to set.
 fn rank(program: Program) -> (Int, Int, Int) {
-  // The sum can't overflow, which `propose` relies on.
-  prove every group in program.groups {
-    0 <= group.days.size * group.schedule.minutes() <= 7 * 1440
-  }
-
-  minutes = program.groups.sum(group => group.days.size * group.schedule.minutes())
-  (minutes, program.switch_times(), program.groups.size)
+  (program.heating().minutes(), program.switch_times(), program.groups.size)
 }
 
-// Returns none if the timer can't give even one span to each group that needs heat.
-fn fit(candidate: Grouping, clips: Heating, timer: Timer) -> Program? {
-  proved require every days in candidate.groups { can_group(timer.blocks, days) }
-  claim if result is some(program) { program.timer == timer and serves(program.groups, clips) }
-  claim if result is some(program) { is_thrifty(program.groups, clips, timer.step) }
-  claim if candidate.groups.size == 1 { result is not none }
+// Heats every day from the earliest start of any clip to the latest end, which any timer can do.
+fn treat_days_alike(clips: Heating, timer: Timer) -> Program {
+  claim result.timer == timer and serves(result.heating(), clips)
+  claim is_thrifty(result.groups, clips, timer.step)
 
-  var groups =
-    candidate.groups.map(days => Group { days, schedule: combine(days, clips, timer.step) })
-  while count_switch_times(groups) > timer.capacity {
-    invariant groups.map(group => group.days) == candidate.groups
-    invariant every group in groups { group.schedule.is_on_steps(timer.step) }
-    invariant serves(groups, clips) and is_thrifty(groups, clips, timer.step)
-    decreases groups.sum(group => group.schedule.spans.size)
-
-    gap = try cheapest_gap(groups)
-    groups[gap.group].schedule.add(gap.span)
-  }
-
-  Program(timer, groups)
-}
-
-// Lays these days' clips over each other, on the timer's steps.
-fn combine(days: [Day], clips: Heating, step: Step) -> Schedule {
-  claim result.is_on_steps(step) and hugs(result, days, clips, step)
-  claim every day in days {
-    every clip in clips.on(day).spans { result.covers(clip) }
-  }
-
-  var combined = Schedule()
-  for day in days {
-    for clip in clips.on(day).spans { combined.add(step.widen(clip)) }
-  }
-
-  combined
-}
-
-// The time between two of a group's spans, and the minutes a week that it would add to heat
-// through.
-data Gap { group: Size, span: Span, extra_minutes: Int }
-
-fn cheapest_gap(groups: [Group]) -> Gap? {
-  claim if result is none {
-    every group in groups { group.schedule.spans.size <= 1 }
-  }
-
-  claim if result is some(gap) {
-    gap.group < groups.size and every step: Step {
-      if groups[gap.group].schedule.is_on_steps(step) { step.suits(gap.span) }
+  switches: List<Switch> = match outer_span(clips, timer.step) {
+    none => []
+    some(span) => {
+      on = Switch { minute: span.start, is_on: true }
+      if span.end < day_minutes {
+        [on, Switch { minute: span.end, is_on: false }]
+      } else if span.start > 0 {
+        [Switch { minute: 0, is_on: false }, on]
+      } else {
+        [on]
+      }
     }
   }
 
-  claim if result is some(gap) { groups[gap.group].schedule.has_gap(gap.span) }
+  Program(timer, [Group { days: Day.all, switches }])
+}
 
-  var cheapest: Gap? = none
-  for at, group in groups {
-    spans = group.schedule.spans
-    for next in 1..spans.size {
-      span = Span { start: spans[next - 1].end, end: spans[next].start }
-      extra_minutes = span.minutes() * group.days.size
-      if cheapest is some(known) and known.extra_minutes <= extra_minutes { continue }
-      cheapest = Gap { group: at, span, extra_minutes }
+// The least time of day, on the timer's steps, that has every day's clips in it.
+fn outer_span(clips: Heating, step: Step) -> Span? {
+  var outer: Span? = none
+  for day in Day.all {
+    for clip in clips.on(day).spans {
+      so_far = outer else clip
+      outer = Span { start: min(so_far.start, clip.start), end: max(so_far.end, clip.end) }
     }
   }
 
-  cheapest
+  step.widen(try outer)
+}
+
+fn follows_clips(program: Program, clips: Heating) -> Bool {
+  claim if result { serves(program.heating(), clips) }
+  claim if result { is_thrifty(program.groups, clips, program.timer.step) }
+
+  heating = program.heating()
+  Day.all.all(day => clips.on(day).spans.all(clip => heating.on(day).covers(clip)))
+    and program.groups.all(group => {
+      group.switches.all(switch => has_a_reason(switch, group.days, clips, program.timer.step))
+    })
+}
+
+fn has_a_reason(switch: Switch, days: [Day], clips: Heating, step: Step) -> Bool {
+  at_midnight = if switch.is_on { day_minutes - step.minutes } else { 0 }
+  switch.minute == at_midnight or days.any(day => clips.on(day).spans.any(clip => {
+    switch.minute == if switch.is_on { step.widen(clip).start } else { step.widen(clip).end }
+  }))
 }

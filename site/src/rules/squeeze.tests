@@ -1,6 +1,7 @@
 import random
 import ./grouping { Blocks }
 import ./helpers { heating_of, span }
+import ./switches { lines }
 import ./timer { Capacity, most_switch_times }
 import ./week { day_minutes }
 
@@ -11,7 +12,7 @@ fn settings(
   blocks: Blocks = :any_days,
 ) -> List<Text> {
   propose(clips, Timer { capacity, step, blocks }).groups.map(group => {
-    "{grouping.label(group.days)}: {group.schedule.spans.map(span => span.label()).join(" ")}".trim()
+    "{grouping.label(group.days)}: {lines(group.switches).join("; ")}"
   })
 }
 
@@ -26,19 +27,22 @@ fn small_week() -> Heating {
 
 test "a roomy timer follows the clips, to its nearest steps outside them" {
   expect settings(small_week(), 8) == [
-    "Mon: 08:00–10:00 18:00–20:00",
-    "Tue, Thu, Fri, Sun:",
-    "Wed: 08:15–10:15",
-    "Sat: 13:00–17:00",
+    "Mon: On 08:00, off 10:00; On 18:00, off 20:00",
+    "Tue, Thu, Fri, Sun: Nothing to set",
+    "Wed: On 08:15, off 10:15",
+    "Sat: On 13:00, off 17:00",
   ]
 }
 
 test "days share their times when that's cheaper than heating through a gap" {
   // Sharing adds 2 h 30 min, and heating through Monday would add 8 h.
-  expect settings(small_week(), 6)
-    == ["Mon, Wed: 08:00–10:15 18:00–20:00", "Tue, Thu, Fri, Sun:", "Sat: 13:00–17:00"]
+  expect settings(small_week(), 6) == [
+    "Mon, Wed: On 08:00, off 10:15; On 18:00, off 20:00",
+    "Tue, Thu, Fri, Sun: Nothing to set",
+    "Sat: On 13:00, off 17:00",
+  ]
 
-  // An odd switch time is no use without another.
+  // One more switch time would save nothing in this week, so it isn't used.
   expect settings(small_week(), 7) == settings(small_week(), 6)
 }
 
@@ -47,22 +51,23 @@ test "the shortest gap is the one to heat through, even by five minutes" {
   clips = heating_of(["08:00-09:00", middle, "10:30-11:00"].map(clip => (Day.monday, span(clip))))
   expect settings(clips, 4, step: :five)[0]
     == if middle == "09:25-10:00" {
-      "Mon: 08:00–10:00 10:30–11:00"
+      "Mon: On 08:00, off 10:00; On 10:30, off 11:00"
     } else {
-      "Mon: 08:00–09:00 09:30–11:00"
+      "Mon: On 08:00, off 09:00; On 09:30, off 11:00"
     }
 }
 
 test "one on and one off time stretch over every clip, and idle days stay off" {
-  expect settings(small_week(), 2) == ["Mon, Wed, Sat: 08:00–20:00", "Tue, Thu, Fri, Sun:"]
+  expect settings(small_week(), 2)
+    == ["Mon, Wed, Sat: On 08:00, off 20:00", "Tue, Thu, Fri, Sun: Nothing to set"]
 }
 
 test "a timer with fixed blocks heats idle days too" {
   expect settings(small_week(), 6, step: :hour, blocks: :five_and_two)
-    == ["Mon–Fri: 08:00–11:00 18:00–20:00", "Sat, Sun: 13:00–17:00"]
+    == ["Mon–Fri: On 08:00, off 11:00; On 18:00, off 20:00", "Sat, Sun: On 13:00, off 17:00"]
 }
 
-expect settings(Heating {}, 2) == ["Every day:"]
+expect settings(Heating {}, 2) == ["Every day: Nothing to set"]
 
 test "a week with as many clips as there's room for fits the smallest timer" {
   var clips = Heating {}
@@ -70,13 +75,14 @@ test "a week with as many clips as there's room for fits the smallest timer" {
     for start in 0..day_minutes by 10 { clips.on(day).add(Span { start, end: start + 5 }) }
   }
 
-  expect settings(clips, 2, step: :five, blocks: :days_in_a_row) == ["Every day: 00:00–23:55"]
+  expect settings(clips, 2, step: :five, blocks: :days_in_a_row)
+    == ["Every day: On 00:00, off 23:55"]
 }
 
 // The tests write some days as one bit for each, with Monday's the lowest.
 fn bits_of(days: [Day]) -> Int { days.sum(day => 1 << Int(day)) }
 
-// This shares nothing with `allows`, which is what the search asks.
+// This shares nothing with `Blocks.can_make`, which is what the search asks.
 fn can_make(blocks: Blocks, days: Int) -> Bool {
   match blocks {
     :any_days => true

@@ -38,6 +38,7 @@ pub fn run_day(switches: [Switch], began_on: Bool) -> Schedule {
 
 // The lines to read the settings from. An off shares its line with the on before it.
 pub fn lines(switches: [Switch]) -> List<Text> {
+  if switches.is_empty() { return ["Nothing to set"] }
   var written = List<Text>()
   for at, switch in switches {
     time = clock_text(switch.minute)

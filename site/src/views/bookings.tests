@@ -43,7 +43,7 @@ test "clips that follow the bookings move with one that's edited" {
   tab.click("Save")
   expect cells(tab) == ["Toddlers", "Thu 10:00–12:00", "Main hall", "9°", "9.6°", "Warm"]
   expect tab.texts(css(".settings :is(dt, dd)"))
-    == ["Mon–Wed, Fri–Sun", "Off", "Thu", "08:00–12:00"]
+    == ["Mon–Wed, Fri–Sun", "Nothing to set", "Thu", "On 08:00, off 12:00"]
 }
 
 test "a booking can move to another room" {

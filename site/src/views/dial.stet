@@ -1,16 +1,21 @@
 // One group's settings, as a clockwork timer's dial and as times to read off.
 import math { tau }
 import ../rules/grouping
+import ../rules/schedule { Heating }
+import ../rules/switches { lines }
 import ../rules/timer { Group }
-import ../rules/week { clock_text, day_minutes }
+import ../rules/week { day_minutes }
 
-pub view Dial(group: Group) {
-  <figure class="dial" class.idle={group.schedule.spans.is_empty()}>
+pub view Dial(group: Group, heating: Heating) {
+  // The ring has the heat that all of the group's days get.
+  shared = group.days.map(day => heating.on(day)).min_by(schedule => schedule.minutes()) else return
+
+  <figure class="dial" class.idle={group.switches.is_empty()}>
     <svg viewBox="-64 -64 128 128" aria-hidden="true">
       <circle class="case" r="62"/>
       <g class="ring">
         <circle class="unset" r="52"/>
-        for at, span in group.schedule.spans key at {
+        for at, span in shared.spans key at {
           <circle
             class="set"
             r="52"
@@ -31,10 +36,7 @@ pub view Dial(group: Group) {
     </svg>
     <figcaption>
       <strong>{grouping.label(group.days)}</strong>
-      if group.schedule.spans.is_empty() { <span>"Off all day"</span> }
-      for at, span in group.schedule.spans key at {
-        <span>"On " <b>{clock_text(span.start)}</b> ", off " <b>{clock_text(span.end)}</b></span>
-      }
+      for at, line in lines(group.switches) key at { <span>{line}</span> }
     </figcaption>
   </figure>
 }

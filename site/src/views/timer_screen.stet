@@ -27,7 +27,9 @@ pub view TimerScreen(on.show_timeline) {
         </button>
       </header>
       <div class="dials">
-        for at, group in plan.program.groups key at { <Dial group={group}/> }
+        for at, group in plan.program.groups key at {
+          <Dial group={group} heating={plan.by_timer.heating}/>
+        }
       </div>
       <footer>
         <div>

@@ -33,7 +33,7 @@ test "the card follows each of the timer's limits" {
     "Mon, Wed",
     "On 09:00, off 11:30",
     "Tue, Thu, Fri, Sun",
-    "Off all day",
+    "Nothing to set",
     "Sat",
     "On 14:00, off 15:00",
   ]
@@ -109,7 +109,7 @@ fn set_from_card(tab: BrowserTab, hall: Hall) -> Heating {
   var switches = List<(Day, Int, Bool)>(), group = List<Day>(), set_days = List<Day>()
   var switch_times = 0, latest = -1
   for line in card(tab) {
-    if line == "Off all day" { continue }
+    if line == "Nothing to set" { continue }
     if not line.starts_with("On ") and not line.starts_with("Off ") {
       (group, latest) = (days_of(line), -1)
       set_days.extend(group)

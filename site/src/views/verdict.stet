@@ -5,6 +5,7 @@ import ../rules/draft { longest_lead_hours, remedy }
 import ../rules/grouping
 import ../rules/heat { degrees_text }
 import ../rules/outlook { pounds_text }
+import ../rules/switches { lines }
 import ../rules/week { length_text }
 import ../state/plan
 import ../state/playhead
@@ -19,8 +20,9 @@ pub view Settings() {
         <div>
           <dt>{grouping.label(group.days)}</dt>
           <dd>
-            if group.schedule.spans.is_empty() { <span class="muted">"Off"</span> }
-            for index, span in group.schedule.spans key index { <span>{span.label()}</span> }
+            for index, line in lines(group.switches) key index {
+              <span class.muted={group.switches.is_empty()}>{line}</span>
+            }
           </dd>
         </div>
       }

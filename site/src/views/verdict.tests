@@ -20,7 +20,7 @@ fn cold_list(tab: BrowserTab) -> List<Text> {
 test "the settings and the cost are the timer's" {
   tab = open_hall(squeezed_hall())
   expect tab.texts(css(".settings :is(dt, dd)"))
-    == ["Mon, Wed", "09:00–11:30", "Tue, Thu–Sun", "Off"]
+    == ["Mon, Wed", "On 09:00, off 11:30", "Tue, Thu–Sun", "Nothing to set"]
   expect tab.texts(css(".switch-times")) == ["2 of 3 switch times"]
   expect tab.texts(css(".cost p"))
     == ["£9.00 a week, estimated", "On for 5 h, using 90 kWh. Your clips alone would cost £5.10."]
@@ -37,7 +37,7 @@ test "a cold booking is listed until it's warmed up" {
 
   tab.click("Warm up Toddlers")
   expect cold_list(tab) == ["Every booking is warm"]
-  expect tab.texts(css(".settings dd")) == ["08:00–11:00", "Off"]
+  expect tab.texts(css(".settings dd")) == ["On 08:00, off 11:00", "Nothing to set"]
 }
 
 test "a booking that starts warm is listed if it cools before the end" {
@@ -117,7 +117,8 @@ test "warming a booking up goes by its own room" {
   ]
   tab = open_hall(hall)
   tab.click("Warm up Band")
-  expect tab.texts(css(".settings dd")) == ["09:00–11:00", "Off", "18:00–20:00"]
+  expect tab.texts(css(".settings dd"))
+    == ["On 09:00, off 11:00", "Nothing to set", "On 18:00, off 20:00"]
 }
 
 test "one pull of the weather's slider is one step to undo" {
