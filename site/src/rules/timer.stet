@@ -92,7 +92,7 @@ pub fn Program.group_of(self, day: Day) -> Size {
 fn Program.switches_on(self, day: Day) -> [Switch] { @groups[@group_of(day)].switches }
 
 // Whether the timer is still on as this day ends, by its last switch or by an earlier day's.
-pub fn Program.ends_on(self, day: Day) -> Bool {
+fn Program.ends_on(self, day: Day) -> Bool {
   var earlier = day
   for _ in 0..7 {
     if @switches_on(earlier).last() is some(switch) { return switch.is_on }

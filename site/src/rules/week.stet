@@ -15,6 +15,8 @@ pub Day is Json
 
 pub fn Day.previous(self) -> Day { Day.all[(Int(self) + 6) % 7] }
 
+pub fn Day.next(self) -> Day { Day.all[(Int(self) + 1) % 7] }
+
 // Everything happens on a tick of five minutes, which is also how often temperatures are forecast.
 pub const tick_minutes = 5
 pub const day_minutes = 24 * 60

@@ -1,4 +1,5 @@
 expect Day.monday.previous() == :sunday and Day.sunday.previous() == :saturday
+expect Day.sunday.next() == :monday and Day.monday.next() == :tuesday
 expect tick_at(:tuesday, 60) == 300 and tick_at(:sunday, 1440) == week_ticks
 expect Span { start: 425, end: 1440 }.label() == "07:05–24:00"
 expect [45, 120, 135].map(length_text) == ["45 min", "2 h", "2 h 15 min"]

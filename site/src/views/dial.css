@@ -6,6 +6,7 @@ svg { width: 100%; filter: drop-shadow(0 2px 2px rgb(60 40 20 / 0.25)) }
 .ring { rotate: -90deg; fill: none; stroke-width: 14 }
 .unset { stroke: #4c4541 }
 .set { stroke: #f26a2a }
+.sometimes { stroke: #f7c3a3 }
 .slots { stroke: #e9dfc9; stroke-dasharray: 0.16 0.84; stroke-dashoffset: 0.08 }
 .face { fill: #fbf6ea }
 text { fill: #4c4541; font-size: 9.5px; font-weight: 600; text-anchor: middle }

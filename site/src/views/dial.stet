@@ -4,26 +4,21 @@ import ../rules/grouping
 import ../rules/schedule { Heating }
 import ../rules/switches { lines }
 import ../rules/timer { Group }
-import ../rules/week { day_minutes }
+import ../rules/week { Span, day_minutes }
 
 pub view Dial(group: Group, heating: Heating) {
-  // The ring has the heat that all of the group's days get.
-  shared = group.days.map(day => heating.on(day)).min_by(schedule => schedule.minutes()) else return
+  // Days that begin with the timer on get more heat than the others, which is drawn fainter.
+  schedules = group.days.map(day => heating.on(day))
+  least = schedules.min_by(schedule => schedule.minutes()) else return
+  most = schedules.max_by(schedule => schedule.minutes()) else return
 
   <figure class="dial" class.idle={group.switches.is_empty()}>
     <svg viewBox="-64 -64 128 128" aria-hidden="true">
       <circle class="case" r="62"/>
       <g class="ring">
         <circle class="unset" r="52"/>
-        for at, span in shared.spans key at {
-          <circle
-            class="set"
-            r="52"
-            pathLength={day_minutes}
-            stroke-dasharray="{span.minutes()} {day_minutes}"
-            stroke-dashoffset={-span.start}
-          />
-        }
+        if most != least and most.spans.first() is some(span) { <Arc span={span} is_faint={true}/> }
+        for at, span in least.spans key at { <Arc span={span} is_faint={false}/> }
         <circle class="slots" r="52" pathLength="96"/>
       </g>
       <circle class="face" r="44"/>
@@ -39,4 +34,14 @@ pub view Dial(group: Group, heating: Heating) {
       for at, line in lines(group.switches) key at { <span>{line}</span> }
     </figcaption>
   </figure>
+}
+
+view Arc(span: Span, is_faint: Bool) {
+  <circle
+    class={if is_faint { "sometimes" } else { "set" }}
+    r="52"
+    pathLength={day_minutes}
+    stroke-dasharray="{span.minutes()} {day_minutes}"
+    stroke-dashoffset={-span.start}
+  />
 }

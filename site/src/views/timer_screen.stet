@@ -8,7 +8,7 @@ import ../state/plan
 import ../state/saved
 import ./dial { Dial }
 import ./squeeze_chart { SqueezeChart }
-import ./verdict { ColdList, Cost, SwitchTimes }
+import ./verdict { ColdList, Cost, OvernightNotes, SwitchTimes }
 
 pub view TimerScreen(on.show_timeline) {
   <div class="timer-screen">
@@ -31,6 +31,7 @@ pub view TimerScreen(on.show_timeline) {
           <Dial group={group} heating={plan.by_timer.heating}/>
         }
       </div>
+      <OvernightNotes/>
       <footer>
         <div>
           <Cost/>

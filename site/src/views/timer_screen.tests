@@ -90,6 +90,25 @@ test "the chart gathers a group's days, and draws the same heat for each" {
   expect hours == [2.5, 2.0, 2.5, 2.0, 1.0, 1.0]
 }
 
+test "the printed card says when the heat stays on overnight" {
+  clips = heating_of([(:sunday, span("21:00-00:00")), (:monday, span("00:00-12:00"))])
+  tab = open_hall(Hall { ..simple_hall(), clips })
+  go_to(tab, "Timer")
+  tab.set_printing(true)
+  expect tab.is_visible("On 21:00") and tab.is_visible("Off 12:00")
+  expect tab.is_visible("The heat stays on through Sunday night.")
+}
+
+test "a dial draws the heat that only some of its days get apart from the rest" {
+  clips = heating_of([(:saturday, span("19:00-00:00")), (:sunday, span("00:00-01:00"))])
+  tab = open_hall(Hall { ..simple_hall(), clips })
+  go_to(tab, "Timer")
+  expect tab.count(css(".set")) == 1 and tab.count(css(".sometimes")) == 1
+  expect tab.attribute(css(".dial:first-child .sometimes"), "stroke-dasharray") == "60 1440"
+  expect tab.attribute(css(".dial:last-child .set"), "stroke-dasharray") == "300 1440"
+  expect tab.count(css(".pins .used")) == 2 and tab.count(css(".pins .off:first-child")) == 1
+}
+
 test "the printed card has the settings and the cold bookings, without the controls" {
   tab = open_timer()
   expect tab.is_visible("Your timer")
@@ -137,6 +156,13 @@ fn expect_card_to_add_up(tab: BrowserTab, hall: Hall) {
   clips = hall.clips else panic("the clips are set by hand")
   for day in Day.all {
     expect clips.on(day).spans.all(clip => heating.on(day).covers(clip))
+  }
+
+  // The card names just the nights on which the timer is still on at midnight.
+  notes = tab.texts(css(".overnight")).join(" ")
+  for day in Day.all {
+    is_named = notes.contains("{day.label} night") or notes.lower_ascii().contains("every night")
+    expect is_named == heating.on(day).is_on(1439)
   }
 
   outlook = look_ahead(hall, heating)

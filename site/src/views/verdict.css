@@ -6,11 +6,14 @@ dl > div { display: flex; justify-content: space-between; gap: 1rem; padding: 0.
 dt { color: inherit; font-size: inherit; font-weight: 600 }
 dd { display: grid; flex: none; margin: 0; font-variant-numeric: tabular-nums; text-align: right }
 
+.overnight { display: flex; align-items: baseline; gap: 0.4rem; font-size: 0.85rem }
+.overnight > :global(svg) { flex: none; translate: 0 0.15em }
+
 .switch-times { display: flex; flex-wrap: wrap; align-items: center; justify-content: space-between; gap: 0.2rem 0.6rem; color: var(--muted-foreground); font-size: 0.8rem }
 .pins { display: flex; gap: 3px }
 .pins i { width: 5px; height: 15px; border-radius: 3px; background: var(--rule) }
 .pins .used { background: var(--heat) }
-.pins .used:nth-child(even) { background: var(--wall) }
+.pins .off { background: var(--wall) }
 
 .cost { gap: 0.1rem }
 .figure strong { font: 700 2rem/1.15 var(--font-heading) }

@@ -5,6 +5,7 @@ import ../rules/draft { longest_lead_hours, remedy }
 import ../rules/grouping
 import ../rules/heat { degrees_text }
 import ../rules/outlook { pounds_text }
+import ../rules/overnight { overnight_notes }
 import ../rules/switches { lines }
 import ../rules/week { length_text }
 import ../state/plan
@@ -27,16 +28,24 @@ pub view Settings() {
         </div>
       }
     </dl>
+    <OvernightNotes/>
     <SwitchTimes/>
   </section>
 }
 
+pub view OvernightNotes() {
+  for at, note in overnight_notes(plan.by_timer.heating) key at {
+    <p class="overnight"><Icon name={icons.moon}/>{note}</p>
+  }
+}
+
 pub view SwitchTimes() {
   (used, capacity) = (plan.program.switch_times(), plan.hall.timer.capacity)
+  switches = plan.program.groups.flat_map(group => copy group.switches)
 
   <p class="switch-times">
     <span class="pins" aria-hidden="true">
-      for pin in 0..capacity { <i class.used={pin < used}></i> }
+      for pin in 0..capacity { <i class.used={pin < used} class.off={switches.get(pin)?.is_on == false}></i> }
     </span>
     <span>"{used} of {capacity} switch times"</span>
   </p>
