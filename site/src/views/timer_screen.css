@@ -6,11 +6,11 @@ label { margin: 0 }
 .hint, .weather-note { font-size: 0.8rem }
 h3 { margin-top: auto; font-size: 1rem }
 
-.costs { display: grid; grid-template-columns: repeat(10, minmax(0, 1fr)); height: 7rem; gap: 3px }
+.costs { display: grid; grid-template-columns: repeat(19, minmax(0, 1fr)); min-height: 7rem; gap: 2px }
 .costs button { display: grid; grid-template-columns: 100%; align-content: end; gap: 1px; min-width: 0; height: auto; padding: 0; text-align: center }
 .costs i { border-radius: 4px 4px 0 0; background: var(--rule) }
-.costs small { font-size: 0.7rem; color: var(--muted-foreground) }
-.costs b { font-size: 0.8rem }
+.costs small { justify-self: center; padding-top: 2px; writing-mode: vertical-rl; rotate: 180deg; line-height: 1; font-size: 0.7rem; color: var(--muted-foreground) }
+.costs b { font-size: 0.7rem }
 .costs button:hover i { background: var(--extra-heat) }
 .costs button[aria-pressed=true] i { background: var(--heat) }
 

@@ -79,8 +79,8 @@ view Limits() {
 }
 
 view CostByCapacity() {
-  live costs = List.filled_by(most_switch_times / 2, at => {
-    capacity: Capacity = 2 * (at + 1)
+  live costs = List.filled_by(most_switch_times - 1, at => {
+    capacity: Capacity = at + 2
     (capacity, cost_with(plan.hall, plan.clips, capacity))
   })
 
@@ -92,7 +92,7 @@ view CostByCapacity() {
       <button
         class="plain"
         aria-label="{capacity} switch times, {pounds_text(pence)}"
-        aria-pressed={capacity == plan.hall.timer.capacity / 2 * 2}
+        aria-pressed={capacity == plan.hall.timer.capacity}
         on.click={set_capacity(capacity)}
       >
         <small>"£{(pence + 50) / 100}"</small>

@@ -68,9 +68,24 @@ test "a clip that ends at 24:00 is ended by an off at 00:00" {
 test "each size of timer is costed, and can be chosen" {
   // Two switch times heat three days for 6 hours each, four heat for 6 in all, and six for 5.
   tab = open_timer()
-  expect tab.texts(css(".costs small"))[..4] == ["£32", "£11", "£9", "£9"]
+  expect tab.texts(css(".costs small"))[..7] == ["£32", "£32", "£11", "£11", "£9", "£9", "£9"]
   tab.click("2 switch times, £32.40")
   expect tab.value("Switch times") == "2" and tab.texts(css(".figure strong")) == ["£32.40"]
+}
+
+test "an odd size of timer has a cost of its own" {
+  // At £1.80 an hour, two switch times heat a dance for 29 hours, and three for 11.
+  clips = heating_of([(:saturday, span("19:00-00:00")), (:sunday, span("00:00-01:00"))])
+  var hall = Hall { ..simple_hall(), clips }
+  (hall.timer.capacity, hall.timer.blocks) = (2, :five_and_two)
+  hall.weather = Weather { night: -10, day: -10 }
+  tab = open_hall(hall)
+  go_to(tab, "Timer")
+  expect tab.count(css(".costs button")) == 19
+  expect tab.texts(css(".costs [aria-pressed=true] > :is(small, b)")) == ["£52", "2"]
+  tab.click("3 switch times, £19.80")
+  expect tab.texts(css(".costs [aria-pressed=true] > :is(small, b)")) == ["£20", "3"]
+  expect tab.texts(css(".figure strong")) == ["£19.80"]
 }
 
 test "the chart gathers a group's days, and draws the same heat for each" {
