@@ -19,7 +19,13 @@ pub var is_playing = false
 
 pub live tick = tick_at(@day, @minute)
 pub live outlook = if @source == :clips { plan.by_clips } else { plan.by_timer }
-pub live is_heating = @outlook.heating.on(@day).is_on(@minute)
+
+// A day's 24:00 is the next day's 00:00.
+pub live is_heating = if @minute == day_minutes {
+  @outlook.heating.on(@day.next()).is_on(0)
+} else {
+  @outlook.heating.on(@day).is_on(@minute)
+}
 
 pub fn show_day(chosen: Day) { @day = chosen }
 

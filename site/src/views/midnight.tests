@@ -89,6 +89,19 @@ test "Monday is heated from Sunday night, and Tuesday isn't, on the same setting
     and tab.texts(css(".setting")) == ["06:00–12:00"]
 }
 
+test "at 24:00 the playhead shows the heat as the next day begins with it" {
+  tab = open_case(
+    [(:monday, "19:00-00:00"), (:sunday, "19:00-00:00"), (:monday, "00:00-01:00")],
+    8,
+    :any_days,
+  )
+  tab.click("The timer")
+  tab.type("Playhead", "1440")
+  expect tab.has_text(css(".moment"), "heating off")
+  tab.click(css("[role=tab]", text: "Sun"))
+  expect tab.has_text(css(".moment"), "Sunday 24:00") and tab.has_text(css(".moment"), "heating on")
+}
+
 test "heat until 24:00 is ended by the next day's off" {
   expect_settings(open_case([(:saturday, "19:00-00:00")], 2, :any_days), 5, [
     "Mon–Fri, Sun / Off 00:00",
