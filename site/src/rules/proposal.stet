@@ -22,7 +22,8 @@ pub type Proposal {
   // `by_timer` is heated as a timer with the program's settings would heat it.
   claim obeys(@by_timer.heating, @program.groups)
 
-  claim follows_from(@by_timer, @hall, @program.heating())
+  claim @by_timer.heating == @program.heating()
+    and follows_from(@by_timer, @hall, @by_timer.heating)
   claim follows_from(@by_clips, @hall, @clips)
 
 pub fn Proposal.new(hall: Hall, clips: Heating) -> Proposal {
@@ -33,26 +34,27 @@ pub fn Proposal.new(hall: Hall, clips: Heating) -> Proposal {
   Proposal { hall, clips, program, by_clips: look_ahead(hall, clips), by_timer }
 }
 
-// On these settings, the booking's room is below what it wants at one of its minutes.
-spec fn leaves_cold(program: Program, hall: Hall, place: Place, minute: Minute) -> Bool {
+// With this heating, the booking's room is below what it wants at one of its minutes.
+spec fn leaves_cold(heating: Heating, hall: Hall, place: Place, minute: Minute) -> Bool {
   room = hall.rooms.get(place.room) else return false
   booking = room.bookings.get(place.booking) else return false
-  air = forecast(room, room.model(), hall.weather, program.heating()).air
+  air = forecast(room, room.model(), hall.weather, heating).air
   booking.span.start <= minute <= booking.span.end
     and air[(Int(booking.day) * 1440 + minute) / 5] < booking.wanted
 }
 
 // Nobody who'd be cold is marked as warm, and nobody who'd be warm is marked as cold.
 pub proof fn marks_just_the_cold(proposal: Proposal, place: Place) {
-  claim proposal.by_timer.is_cold(place)
-    == any minute: Minute { leaves_cold(proposal.program, proposal.hall, place, minute) }
+  claim proposal.by_timer.is_cold(place) == any minute: Minute {
+    leaves_cold(proposal.by_timer.heating, proposal.hall, place, minute)
+  }
 
   // The minute to show is that of the reading that dips.
   if proposal.by_timer.cold.first_where(entry => entry.place == place) is some(entry) {
     (booking, air) = (entry.booking, proposal.by_timer.forecasts[place.room].air)
     prove every tick in booking.span.start / 5..=booking.span.end / 5 {
       if air[Int(booking.day) * 288 + tick] < booking.wanted {
-        leaves_cold(proposal.program, proposal.hall, place, 5 * tick)
+        leaves_cold(proposal.by_timer.heating, proposal.hall, place, 5 * tick)
       }
     }
   }

@@ -58,6 +58,21 @@ pub proof fn fits_in_a_day(schedule: Schedule) {
   }
 }
 
+// Heating that's only on between two times lasts no longer than the time between them.
+pub proof fn fits_between(schedule: Schedule, from: Int, to: Int) {
+  require from <= to
+  require every minute in 0..day_minutes {
+    if schedule.is_on(minute) { from <= minute < to }
+  }
+
+  claim schedule.minutes() <= to - from
+
+  prove every span in schedule.spans { schedule.is_on(span.start) and schedule.is_on(span.end - 1) }
+  prove every at, next in schedule.spans {
+    schedule.spans[..at].sum(span => span.end - span.start) <= next.start - from
+  }
+}
+
 // Whether the heating is on from the start of a span to its end.
 pub fn Schedule.covers(self, span: Span) -> Bool {
   @spans.any(own => own.start <= span.start and span.end <= own.end)

@@ -3,7 +3,7 @@
 // The timer has to be on whenever a clip is, so the only way to save switch times is to heat more:
 // by giving several days the same times, or by staying on through a gap or a night. `search` finds
 // the best way, and nothing that's claimed here relies on it, since its answer is checked.
-import ./schedule { Heating, Step }
+import ./schedule { Heating, Step, fits_between }
 import ./search { search }
 import ./switches { Switch, SwitchTime }
 import ./timer { Group, Program, Timer }
@@ -45,20 +45,41 @@ spec fn ends_for_a_clip(off: Int, days: [Day], clips: Heating, step: Step) -> Bo
   }
 }
 
+spec fn has_no_clips(clips: Heating) -> Bool {
+  every day: Day { clips.on(day).spans.is_empty() }
+}
+
+// Every day's clips are within this time of day.
+spec fn holds_all(span: Span, clips: Heating) -> Bool {
+  every day: Day {
+    every clip in clips.on(day).spans { span.start <= clip.start and clip.end <= span.end }
+  }
+}
+
+// Staying on overnight never runs away with the bill. With no clips there's no heat, and otherwise
+// there's no more than from heating every day between any two steps that have all the clips.
+spec fn is_no_dearer(heating: Heating, clips: Heating, step: Step) -> Bool {
+  (not has_no_clips(clips) or heating.minutes() == 0) and every span: Span {
+    if step.suits(span) and holds_all(span, clips) { heating.minutes() <= 7 * span.minutes() }
+  }
+}
+
 // Finds the program that covers every clip with the fewest minutes of heating.
 pub fn propose(clips: Heating, timer: Timer) -> Program {
   claim result.timer == timer
   claim serves(result.heating(), clips)
   claim is_thrifty(result.groups, clips, timer.step)
+  claim is_no_dearer(result.heating(), clips, timer.step)
 
   // There's always a proposal, however many clips there are and however small the timer is.
   claim never panics
   claim terminates
 
   plain = treat_days_alike(clips, timer)
+  to_beat = rank(plain)
   groups = search(clips, timer) else return plain
   found = Program.checked(timer, groups) else return plain
-  if follows_clips(found, clips) and rank(found) < rank(plain) { found } else { plain }
+  if follows_clips(found, clips) and rank(found) < to_beat { found } else { plain }
 }
 
 // The squeeze never takes heat away: at any minute when a clip is on, so is the timer.
@@ -73,10 +94,13 @@ fn rank(program: Program) -> (Int, Int, Int) {
 
 // Heats every day from the earliest start of any clip to the latest end, which any timer can do.
 fn treat_days_alike(clips: Heating, timer: Timer) -> Program {
-  claim result.timer == timer and serves(result.heating(), clips)
-  claim is_thrifty(result.groups, clips, timer.step)
+  claim result.timer == timer and is_thrifty(result.groups, clips, timer.step)
+  claim if result.heating() returns heating {
+    serves(heating, clips) and is_no_dearer(heating, clips, timer.step)
+  }
 
-  switches: List<Switch> = match outer_span(clips, timer.step) {
+  outer = outer_span(clips, timer.step)
+  switches: List<Switch> = match outer {
     none => []
     some(span) => {
       on = Switch { minute: span.start, is_on: true }
@@ -90,20 +114,34 @@ fn treat_days_alike(clips: Heating, timer: Timer) -> Program {
     }
   }
 
-  Program(timer, [Group { days: Day.all, switches }])
+  program = Program(timer, [Group { days: Day.all, switches }])
+  spec (from, to) = (outer?.start else 0, outer?.end else 0)
+  proof if program.heating() returns heating {
+    prove every day: Day {
+      every minute in 0..day_minutes { heating.on(day).is_on(minute) == (from <= minute < to) }
+    }
+
+    prove every day: Day { heating.on(day).minutes() <= to - from } by {
+      fits_between(heating.on(day), from, to)
+    }
+  }
+
+  program
 }
 
 // The least time of day, on the timer's steps, that has every day's clips in it.
 fn outer_span(clips: Heating, step: Step) -> Span? {
-  var outer: Span? = none
-  for day in Day.all {
-    for clip in clips.on(day).spans {
-      so_far = outer else clip
-      outer = Span { start: min(so_far.start, clip.start), end: max(so_far.end, clip.end) }
-    }
+  claim (result is none) == has_no_clips(clips)
+  claim if result is some(span) { step.suits(span) and holds_all(span, clips) }
+  claim if result is some(span) {
+    starts_for_a_clip(span.start, Day.all, clips, step)
+      and ends_for_a_clip(span.end, Day.all, clips, step)
   }
 
-  step.widen(try outer)
+  all = clips.days.flat_map(schedule => copy schedule.spans)
+  first = try all.min_by(clip => clip.start)
+  last = try all.max_by(clip => clip.end)
+  step.widen(Span { start: first.start, end: last.end })
 }
 
 fn follows_clips(program: Program, clips: Heating) -> Bool {

@@ -27,7 +27,13 @@ pub fn run_day(switches: [Switch], began_on: Bool) -> Schedule {
   }
 
   var heated = Schedule(), since: SwitchTime = 0, is_on = began_on
-  for switch in switches {
+  for at, switch in switches {
+    invariant since == (if at == 0 { 0 } else { switches[at - 1].minute })
+    invariant is_on == (if at == 0 { began_on } else { switches[at - 1].is_on })
+    invariant every minute in 0..day_minutes {
+      heated.is_on(minute) == (minute < since and leave_on(switches, began_on, minute))
+    }
+
     if is_on and since < switch.minute { heated.add(Span { start: since, end: switch.minute }) }
     (since, is_on) = (switch.minute, switch.is_on)
   }

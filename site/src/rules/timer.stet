@@ -89,7 +89,14 @@ pub fn Program.group_of(self, day: Day) -> Size {
   @groups.find_where(group => group.days.has(day)) else panic("a day has no group")
 }
 
-fn Program.switches_on(self, day: Day) -> [Switch] { @groups[@group_of(day)].switches }
+fn Program.switches_on(self, day: Day) -> [Switch] {
+  claim are_in_order(result)
+  claim every group in @groups {
+    if group.days.has(day) { result == group.switches }
+  }
+
+  @groups[@group_of(day)].switches
+}
 
 // Whether the timer is still on as this day ends, by its last switch or by an earlier day's.
 fn Program.ends_on(self, day: Day) -> Bool {
@@ -116,7 +123,10 @@ pub spec fn obeys(heating: Heating, groups: [Group]) -> Bool {
 
   // A timer with no switch times at all is off.
   is_unset = every group in groups { group.switches.is_empty() }
-  is_switched and (not is_unset or every day: Day { heating.on(day).spans.is_empty() })
+  is_switched
+    and (not is_unset or every day: Day {
+      every minute in 0..day_minutes { not heating.on(day).is_on(minute) }
+    })
 }
 
 // What the timer does on each day of the week.
@@ -125,8 +135,19 @@ pub fn Program.heating(self) -> Heating {
 
   var heating = Heating {}
   for at, day in Day.all {
+    invariant every done: Day {
+      if Int(done) < at {
+        heating.on(done) == run_day(@switches_on(done), @ends_on(done.previous()))
+      }
+    }
+
     heating.days[at] = run_day(@switches_on(day), @ends_on(day.previous()))
   }
 
+  prove every day: Day {
+    @ends_on(day) == (@switches_on(day).last()?.is_on else @ends_on(day.previous()))
+  }
+
+  prove every day: Day { heating.on(day).is_on(day_minutes - 1) == @ends_on(day) }
   heating
 }

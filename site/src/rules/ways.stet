@@ -16,10 +16,21 @@ data Gap { off: SwitchTime, on: SwitchTime }
 // The heat that a group's days need between them, which runs from 00:00 to `end` but for the gaps.
 // If it ends at 24:00, the group leaves the timer on.
 pub type Demand { widest_first: List<Gap>, pub readonly end: Minute }
+  claim every gap in @widest_first { gap.off < gap.on <= @end }
+  claim every from in 0..=@end { minutes_off(@widest_first, from) <= @end - from }
+
+// How long the gaps are that begin after this minute.
+spec fn minutes_off(gaps: [Gap], from: Int) -> Int {
+  gaps.sum(gap => if gap.off > from { gap.on - gap.off } else { 0 })
+}
 
 pub fn Demand.new(need: Schedule) -> Demand {
   var gaps = List<Gap>(), end: Minute = 0
-  for span in need.spans {
+  for at, span in need.spans {
+    invariant end == (if at == 0 { 0 } else { need.spans[at - 1].end })
+    invariant every gap in gaps { gap.off < gap.on <= end }
+    invariant every from: Int { minutes_off(gaps, from) <= max(0, end - from) }
+
     if end < span.start { gaps.push(Gap { off: end, on: span.start }) }
     end = span.end
   }
@@ -61,13 +72,18 @@ fn Demand.try_first(
   capacity: Capacity,
   edit best: List<Way>,
 ) {
+  proved require first.off <= first.on <= @end
+
   var switch_times = 0, heated = @end - first.on
   if first.off < first.on { switch_times += 1 }
   if first.on < @end { switch_times += 1 }
   if @end < day_minutes { switch_times += 1 }
   if switch_times > capacity { return }
   keep(edit best, Way { first, switch_times, minutes: began_on * first.off + days * heated })
-  for gap in @widest_first {
+  for at, gap in @widest_first {
+    invariant heated == @end - first.on - minutes_off(@widest_first[..at], first.on)
+
+    prove minutes_off(@widest_first[..at + 1], first.on) <= minutes_off(@widest_first, first.on)
     if switch_times + 2 > capacity { return }
     if gap.off <= first.on { continue }
     switch_times += 2

@@ -45,7 +45,9 @@ pub view SwitchTimes() {
 
   <p class="switch-times">
     <span class="pins" aria-hidden="true">
-      for pin in 0..capacity { <i class.used={pin < used} class.off={switches.get(pin)?.is_on == false}></i> }
+      for pin in 0..capacity {
+        <i class.used={pin < used} class.off={switches.get(pin)?.is_on == false}></i>
+      }
     </span>
     <span>"{used} of {capacity} switch times"</span>
   </p>
