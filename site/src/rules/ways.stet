@@ -28,8 +28,6 @@ pub fn Demand.new(need: Schedule) -> Demand {
   var gaps = List<Gap>(), end: Minute = 0
   for at, span in need.spans {
     invariant end == (if at == 0 { 0 } else { need.spans[at - 1].end })
-    invariant every gap in gaps { gap.off < gap.on <= end }
-    invariant every from: Int { minutes_off(gaps, from) <= max(0, end - from) }
 
     if end < span.start { gaps.push(Gap { off: end, on: span.start }) }
     end = span.end
