@@ -1,6 +1,6 @@
 // Every way to set each group that's worth trying, for each choice of the days that leave the timer
 // on.
-import ./grouping { DaySet, day_sets, days_after, days_before, every_day, list_days }
+import ./grouping { DaySet, day_sets, days_after, days_before, every_day }
 import ./schedule { Heating, Schedule, Step }
 import ./switches { Switch, SwitchTime }
 import ./timer { SwitchCount, Timer }

@@ -1,4 +1,4 @@
-// The ways to sort the week's days into groups.
+// The groups of days that a timer can make.
 import json { Json }
 import ./week { Day }
 

@@ -5,9 +5,9 @@
 // the best way, and nothing that's claimed here relies on it, since its answer is checked.
 import ./schedule { Heating, Step, fits_between }
 import ./search { search }
-import ./switches { Switch, SwitchTime }
+import ./switches { Switch }
 import ./timer { Group, Program, Timer }
-import ./week { Day, Minute, Span, day_minutes }
+import ./week { Day, Span, day_minutes }
 
 // No clip is cut short or left out.
 pub spec fn serves(heating: Heating, clips: Heating) -> Bool {
@@ -56,9 +56,10 @@ spec fn holds_all(span: Span, clips: Heating) -> Bool {
   }
 }
 
-// Staying on overnight never runs away with the bill. With no clips there's no heat, and otherwise
-// there's no more than from heating every day between any two steps that have all the clips.
-spec fn is_no_dearer(heating: Heating, clips: Heating, step: Step) -> Bool {
+// An on with no off never leaves the heat running away. With no clips there's no heat, and
+// otherwise there are no more minutes than from heating every day between any two steps that have
+// all the clips.
+spec fn is_within_one_span(heating: Heating, clips: Heating, step: Step) -> Bool {
   (not has_no_clips(clips) or heating.minutes() == 0) and every span: Span {
     if step.suits(span) and holds_all(span, clips) { heating.minutes() <= 7 * span.minutes() }
   }
@@ -69,12 +70,13 @@ pub fn propose(clips: Heating, timer: Timer) -> Program {
   claim result.timer == timer
   claim serves(result.heating(), clips)
   claim is_thrifty(result.groups, clips, timer.step)
-  claim is_no_dearer(result.heating(), clips, timer.step)
+  claim is_within_one_span(result.heating(), clips, timer.step)
 
   // There's always a proposal, however many clips there are and however small the timer is.
   claim never panics
   claim terminates
 
+  // The plain program is the best there is when the timer has to be on all week.
   plain = treat_days_alike(clips, timer)
   to_beat = rank(plain)
   groups = search(clips, timer) else return plain
@@ -96,7 +98,7 @@ fn rank(program: Program) -> (Int, Int, Int) {
 fn treat_days_alike(clips: Heating, timer: Timer) -> Program {
   claim result.timer == timer and is_thrifty(result.groups, clips, timer.step)
   claim if result.heating() returns heating {
-    serves(heating, clips) and is_no_dearer(heating, clips, timer.step)
+    serves(heating, clips) and is_within_one_span(heating, clips, timer.step)
   }
 
   outer = outer_span(clips, timer.step)
