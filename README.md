@@ -8,16 +8,6 @@ It's written in Stet, whose pages are experimental, and it has only been tried i
     stet test
     stet prove
 
-## Questions for the owner
-
-The brief doesn't settle these. Each says what the page does today.
-
-1. **Can the timer stay on through midnight?** The page assumes not, and asks for an off at 24:00 and an on at 00:00. So with two switch times, heat from 19:00 on Saturday to 01:00 on Sunday becomes 48 hours in place of 6. A timer that just obeys its last switch could do it in 6, and may have no 24:00 to set.
-2. **Does a group that stays off use up switch times?** The page counts none for it, and counts "Every day" once even on a timer with weekdays and a weekend. On a timer that has to be given each block's times, the card could ask for more than it holds.
-3. **Should the hall have a backup?** It's only in this browser, and can't be exported. A browser that's killed can lose the last minute of changes, which Stet's `:unsent` storage would prevent, at the price of moving every saved hall. A save that can't be read is set aside under the key `village-hall.unread` at the next change, and the page can't bring it back.
-4. **Should Warm it up keep the other bookings warm?** It can regroup the days, and so take away extra heat that another booking relied on. That booking is then listed as cold. Preventing it would mean adding clips that he didn't ask for.
-5. **Is the last few percent of the cost worth a slower search?** The proposal has the fewest minutes, and not always the lowest cost, and drafted clips are never shortened. In drawn halls the first cost up to 1.5% more, and the second up to 3%.
-
 ## Using it
 
 The page opens on an example hall. **Start your own** clears it.
@@ -29,43 +19,55 @@ The page opens on an example hall. **Start your own** clears it.
 
 ## The rules
 
-These are proved, for any hall, clips and timer. The claims are in timer.stet, grouping.stet, squeeze.stet, cold.stet, outlook.stet and proposal.stet, in site/src/rules.
+These are proved, for any hall, clips and timer. The claims are in switches.stet, timer.stet, grouping.stet, squeeze.stet, cold.stet, outlook.stet and proposal.stet, in site/src/rules.
 
-- **A proposed program never uses more switch times than the timer holds, and each falls on one of its steps.** The search always finds one.
+- **A proposed program never uses more switch times than the timer holds, and each falls on one of its steps before 24:00.** There's always a proposal.
 - **Days in a group have identical settings.** Every day is in exactly one group, and each group is one that the timer can make, such as days in a row.
 - **Every booking that dips below its wanted temperature is listed,** once and in the order of the week, and no other is. Its temperature at the start, its lowest and its cold minutes are those of the forecast. All that goes by readings five minutes apart, from a booking's first moment to its last.
-- **The cold list and the cost are those of the proposed program.** Each room is forecast with that program's settings, its own warm-ups and the hall's weather, and the cost is for the heat in those forecasts. Whether a forecast's temperatures and heat are right is only tested.
-- **The timer is on whenever a clip is.** It only comes on for the start of a clip on one of the group's days, and only goes off for the end of one, to within a step. That it heats through no more gaps than it has to is only tested.
+- **The cold list and the cost are those of a timer that's set to the proposed program,** and obeys its last switch week after week. Each room is forecast with that heating, its own warm-ups and the hall's weather, and the cost is for the heat in those forecasts. Whether a forecast's temperatures and heat are right is only tested.
+- **That timer is on whenever a clip is.** Each on is for the start of a clip on one of the group's days, to within a step, or is at the day's last step. Each off is for the end of one, or is at 00:00.
+- **With no clips there's no heat,** and otherwise there are no more minutes than from heating every day from the earliest start to the latest end, on the timer's steps. That there are no more than there have to be is only tested.
+
+The search for the best program is proved to end without a panic, but not to be right. Its answer is checked against these rules on every call. If it ever failed that check, the page would propose the same on and off for every day, which is proved to keep them.
 
 The proofs stop at the `Proposal` that the page draws from. They don't rule out a panic while forecasting, which would leave the page without an answer, though the most extreme halls are tested. A saved hall is checked as it's read, and one that breaks a limit is reported and not used.
 
 These are only tested.
 
-- No other program that the timer can hold covers the clips in fewer minutes. That's compared with a slow model, for every step and kind of group, on clips that needn't be on the steps. It's also compared with an exhaustive search, on days of six slots.
+- No other program that the timer can hold covers the clips in fewer minutes, and ties go to fewer switch times and then fewer groups. That's compared with a slow model, for every step and kind of group, on clips that needn't be on the steps. It's also compared with an exhaustive search of up to four switch times, on days of six slots.
 - The temperatures and the heat used, which are compared with a plain model and with cases worked by hand, and their fit to the warm-ups.
 - The clips that the page drafts, and **Warm it up,** on full weeks in up to four rooms. Where the thermostat allows, it's offered just when 12 hours of heat beforehand would take the booking off the timer's cold list.
 - No tab saves over a change that it has missed. It refuses its own change, says so, and shows the newer hall.
 - A form stays open until it's saved or canceled, unless another tab changes the rooms themselves, or changes or moves the booking that it's editing.
 - The keyboard can trim any clip, and the focus stays with a clip that's moved or a booking that's saved.
-- All that the page draws and does, including that it makes its `Proposal` from the saved hall and the clips on the screen, and the costs of other sizes of timer. One test sets a timer from the card's words alone, and checks the cost and the cold bookings against that.
+- All that the page draws and does, including that it makes its `Proposal` from the saved hall and the clips on the screen, and the costs of other sizes of timer. One test sets a timer from the card's words alone, and checks the clips, the hours, the nights, the cost and the cold bookings against that.
 
 The forecast hasn't been checked against a real building, so treat it as an estimate.
 
-## What the brief left open
+## The timer
+
+- It does whatever its last switch said, through midnight, and from Sunday into Monday. So two days with the same settings may be heated differently before their first switch.
+- A switch time is an on or an off, from 00:00 up to the day's last step. It fires on every day of its group, even where it finds the timer already that way. A group's times needn't come in pairs.
+- The limit is one total for all groups. Each switch time counts once for its group, "Every day" included, and a group with no times takes none.
+- A group with no times reads "Nothing to set", and carries on as the day before left off. A timer with none at all is off, so a week that's heated throughout has one on, at 00:00.
+- The settings name each night that the heat stays on through, and each on which it stays on until an off at 00:00. A dial is fainter where only some of its days are heated.
+
+## Other rules and limits
 
 - One timer runs every room, and each room has its own thermostat.
-- The timer's limit counts each on and each off once for its group. A group that stays off takes none. Heat that runs through midnight takes an off at 24:00 and an on at 00:00.
 - Days in a row don't run on from Sunday to Monday. A timer with weekdays and a weekend can also treat all seven days alike.
 - A cold booking's minutes are five for each reading that's too low, up to the booking's length.
 - The proposal has the fewest minutes of heating, which may not be quite the lowest cost. It never drops a clip to save money, since that's the caretaker's choice.
+- **Warm it up** can regroup the days, and so take away extra heat that another booking relied on. That booking is then listed as cold.
 - The drafted clips keep each booking at least half a degree above what it wants, or at its thermostat if that's lower. Heating starts at most 12 hours ahead, and takes all 12 if even that falls short.
-- Clips are drafted in the order of the week, and never shortened afterward. So a booking can start well above what it wants, from the heat for another room or the warmth that Sunday leaves for Monday, and trimming may save money.
-- Times are in multiples of five minutes. A booking that runs past midnight is entered as two.
+- Clips are drafted in the order of the week, and never shortened afterward. So a booking can start well above what it wants, from the heat for another room or the warmth that Sunday leaves for Monday, and trimming may save money, up to 3% in drawn halls.
+- Times are in multiples of five minutes. Clips and bookings are entered day by day, and may end at 24:00. One that runs past midnight is entered as two.
 - The week repeats, with the same weather every day. Temperatures are rounded down to a tenth of a degree.
 - A room is two temperatures, its air and its walls. The warm-ups set how fast the radiators heat the air and how fast the walls take that heat. Draughts and the walls' mass are typical values. Sun, body heat, and heat that passes between rooms are left out.
+- The hall is only in this browser, with no backup or export. A browser that's killed can lose the last minute of changes. A save that can't be read is set aside under the key `village-hall.unread` at the next change, and the page can't bring it back.
 
 ## The code
 
-In site/src, rules/ has the plain functions and their claims, state/ has the vars, and views/ has what's drawn.
+In site/src, rules/ has the plain functions and their claims, state/ has the vars, and views/ has what's drawn. The search for a program is in rules/search.stet, which builds on choices.stet and ways.stet.
 
 The page uses Stet's look, icons, data table, tabs, dialog, range slider, tooltips, shortcuts and undo. It leaves out extra/sortable and its dragging, since a clip is trimmed along a time axis and has to follow a finger at once, and extra/panes and extra/zoomable, since a whole day always fits the window.
