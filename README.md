@@ -52,6 +52,26 @@ The forecast hasn't been checked against a real building, so treat it as an esti
 - A group with no times reads "Nothing to set", and carries on as the day before left off. A timer with none at all is off, so a week that's heated throughout has one on, at 00:00.
 - The settings name each night that the heat stays on through, and each on which it stays on until an off at 00:00. A dial is fainter where only some of its days are heated.
 
+## Cut the waste
+
+It rewrites the clips so that the card costs less. They're then the caretaker's own, and the card is still the proposal for them. Comparing the card before with the card after:
+
+- At each reading of each booking, the room is at least as warm as it was, or else is still at or above what the booking wants plus the degrees in hand.
+- Wherever the timer was on during a booking, it's still on.
+- Locked clips are as they were.
+
+It stops when none of these would save a penny within those rules: dropping one of the card's ons, making an on a step later, making an off a step earlier, deleting a clip that meets no booking, or taking freshly drafted clips. **That needn't be the cheapest card of all.** A second press finds nothing.
+
+- The timer's extra heat only becomes clips if trimmed clips wouldn't give the same card.
+- The page says what was saved until the next change, and one undo takes it all back. "Nothing to cut" changes nothing, and leaves nothing to undo.
+
+## Locks
+
+- Nothing changes or removes a locked clip until it's unlocked, apart from undo, redo and starting over. The timer is on throughout it.
+- Heat that's added beside or across it makes separate, unlocked clips on either side. Clips that touch join if both are locked, or neither is.
+- Locking and unlocking never change the card. Like any trim, they stop the clips following the bookings.
+- When the clips follow the bookings, the locked ones stay, and the rest are drafted with their warmth counted.
+
 ## Other rules and limits
 
 - One timer runs every room, and each room has its own thermostat.
@@ -59,7 +79,8 @@ The forecast hasn't been checked against a real building, so treat it as an esti
 - A cold booking's minutes are five for each reading that's too low, up to the booking's length.
 - The proposal has the fewest minutes of heating, which may not be quite the lowest cost. It never drops a clip to save money, since that's the caretaker's choice.
 - **Warm it up** can regroup the days, and so take away extra heat that another booking relied on. That booking is then listed as cold.
-- The drafted clips keep each booking at least half a degree above what it wants, or at its thermostat if that's lower. Heating starts at most 12 hours ahead, and takes all 12 if even that falls short.
+- The caretaker keeps 0, ½, 1 or 2 degrees in hand. Changing that leaves his own clips alone, and the cold list still goes by what each booking wants. A new hall, or one that was saved before there was a choice, has ½ in hand and no locks.
+- The drafted clips and **Warm it up** keep each booking above what it wants by the degrees in hand, or at its thermostat if that's lower. Heating starts at most 12 hours ahead, and takes all 12 if even that falls short.
 - Clips are drafted in the order of the week, and never shortened afterward. So a booking can start well above what it wants, from the heat for another room or the warmth that Sunday leaves for Monday, and trimming may save money, up to 3% in drawn halls.
 - Times are in multiples of five minutes. Clips and bookings are entered day by day, and may end at 24:00. One that runs past midnight is entered as two.
 - The week repeats, with the same weather every day. Temperatures are rounded down to a tenth of a degree.
