@@ -7,6 +7,7 @@ import ./state/saved
 import ./state/trimming
 import ./views/bookings { Bookings }
 import ./views/rooms { Rooms }
+import ./views/savings { Savings }
 import ./views/start_over { StartOver }
 import ./views/timeline { Timeline }
 import ./views/timer_screen { TimerScreen }
@@ -82,7 +83,7 @@ view Page() {
       if saved.was_refused { <p class="alert warning" role="alert">{saved.refusal}</p> }
       <tabs.Panel id="screens" class="screen">
         match @screen {
-          :timeline => <BesideProposal on.show_timeline={show_timeline()}>
+          :timeline => <BesideProposal has_savings={true} on.show_timeline={show_timeline()}>
             <Timeline/>
           </BesideProposal>
           :bookings => <BesideProposal on.show_timeline={show_timeline()}>
@@ -97,13 +98,13 @@ view Page() {
   </div>
 }
 
-view BesideProposal(children: view(), on.show_timeline) {
+view BesideProposal(children: view(), has_savings: Bool = false, on.show_timeline) {
   <div class="beside">
     children()
     <aside class="panel" aria-label="Proposal">
       <WeatherSlider/>
       <Settings/>
-      <Cost/>
+      <Cost>if has_savings { <Savings/> }</Cost>
       <ColdList on.show={on.show_timeline()}/>
     </aside>
   </div>

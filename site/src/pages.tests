@@ -1,6 +1,6 @@
 // What the page tests share.
 import json
-import test_tabs { BrowserTab, open_blank_tab, role }
+import test_tabs { BrowserTab, css, open_blank_tab, role }
 import ./rules/hall { Booking, Hall, Room, Weather }
 import ./rules/helpers { hall_with, heating_of, span }
 import ./rules/warm_ups { WarmUp }
@@ -34,6 +34,15 @@ pub fn hall_with_stage() -> Hall {
 }
 
 pub fn go_to(tab: BrowserTab, screen: Str) { tab.click(role(:tab, screen)) }
+
+// Shows a day on the timeline, and reads its clips.
+pub fn clips_on(tab: BrowserTab, day: Str) -> List<Text> {
+  tab.click(css("[role=tab]", text: day))
+  List.filled_by(tab.count(css(".clip")), at => {
+    label = tab.attribute(css(".clip:nth-of-type({at + 1}) button"), "aria-label") else "new"
+    label.replace("Clip ", "")
+  })
+}
 
 pub fn click_beside_dialog(tab: BrowserTab) {
   tab.point_at(role(:dialog), -50.0, 5.0)

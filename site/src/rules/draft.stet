@@ -2,7 +2,7 @@
 import ./cold { chill_of }
 import ./forecast { forecast }
 import ./hall { Booking, Hall, Room, Weather }
-import ./heat { Degrees, Model }
+import ./heat { Model }
 import ./schedule { Heating }
 import ./squeeze { propose }
 import ./timer { Timer }
@@ -11,10 +11,6 @@ import ./week { Span, day_minutes, tick_at, tick_minutes }
 // The page never suggests heating for longer than this before a booking.
 pub const longest_lead_hours = 12
 const longest_lead = longest_lead_hours * 60
-
-// Each clip leaves warmth in the walls that the later ones rely on. With nothing to spare, a small
-// trim on Monday would make the rest of the week cold.
-const margin: Degrees = 0.5
 
 pub fn draft(hall: Hall) -> Heating {
   var clips = Heating {}
@@ -30,17 +26,15 @@ pub fn draft(hall: Hall) -> Heating {
   // clip is never shortened afterward, so heat that's added later can leave it more than it needs.
   bookings.sort_by(((_, booking)) => tick_at(booking.day, booking.span.start))
   models = hall.rooms.map(room => room.model())
-  for (at, booking) in bookings {
-    warm(edit clips, booking, hall.rooms[at], models[at], hall.weather)
-  }
+  for (at, booking) in bookings { warm(edit clips, booking, hall.rooms[at], models[at], hall) }
 
   clips
 }
 
 // Adds the shortest clip that keeps a booking warm, or else the longest that's allowed.
-pub fn warm(edit clips: Heating, booking: Booking, room: Room, model: Model, weather: Weather) {
+pub fn warm(edit clips: Heating, booking: Booking, room: Room, model: Model, hall: Hall) {
   // No amount of heating gets past the thermostat.
-  goal = Booking { ..booking, wanted: min(booking.wanted + margin, room.thermostat) }
+  goal = Booking { ..booking, wanted: min(booking.wanted + hall.in_hand.degrees, room.thermostat) }
 
   // More heat never makes a room colder, so the search can go by halves.
   var shortest = 0, longest = longest_lead / tick_minutes
@@ -48,7 +42,11 @@ pub fn warm(edit clips: Heating, booking: Booking, room: Room, model: Model, wea
     ticks = (shortest + longest) / 2
     var tried = copy clips
     add_clip(edit tried, booking, ticks * tick_minutes)
-    if is_warm(tried, goal, room, model, weather) { longest = ticks } else { shortest = ticks + 1 }
+    if is_warm(tried, goal, room, model, hall.weather) {
+      longest = ticks
+    } else {
+      shortest = ticks + 1
+    }
   }
 
   add_clip(edit clips, booking, shortest * tick_minutes)

@@ -1,3 +1,5 @@
+import ./hall { InHand }
+import ./heat { Degrees }
 import ./helpers { hall_with, heating_of, span, varied_hall }
 import ./outlook { look_ahead }
 import ./proposal { Proposal }
@@ -58,15 +60,17 @@ fn is_on_at(clips: Heating, minute: Int) -> Bool {
   clips.days[minute.floor_mod(7 * 1440) / 1440].is_on(minute.floor_mod(1440))
 }
 
-test "in a full week, each booking has half a degree to spare, or else has all 12 hours" {
-  hall = varied_hall(each(0..40))
+test "in a full week, each booking has its degrees in hand, or else has all 12 hours" {
+  (in_hand, spare): (InHand, Degrees) =
+    each((:nothing, 0.0), (:half, 0.5), (:one, 1.0), (:two, 2.0))
+  hall = Hall { ..varied_hall(each(0..40)), in_hand }
   clips = draft(hall)
   outlook = look_ahead(hall, clips)
   for at, room in hall.rooms {
     for booking in room.bookings {
       start = minutes_into_week(booking.day, booking.span.start)
       end = start + booking.span.minutes()
-      goal = min(booking.wanted + 0.5, room.thermostat)
+      goal = min(booking.wanted + spare, room.thermostat)
       is_met = outlook.forecasts[at].air[start / 5..=end / 5].all(air => air >= goal)
       for minute in (if is_met { start } else { start - 720 })..end by 5 {
         expect is_on_at(clips, minute)
@@ -107,7 +111,7 @@ test "warming a booking up takes it off the list, and takes no heat away from th
     room = hall.rooms[entry.place.room]
     if remedy(clips, entry.booking, room, hall.weather, hall.timer) != :heat_longer { continue }
     var warmer = copy clips
-    warm(edit warmer, entry.booking, room, room.model(), hall.weather)
+    warm(edit warmer, entry.booking, room, room.model(), hall)
     after = Proposal(hall, warmer)
     expect not after.by_timer.is_cold(entry.place)
     expect after.by_clips.cold.all(other => before.by_clips.is_cold(other.place))
@@ -136,7 +140,7 @@ test "heating longer is suggested just when 12 hours of it take a booking off th
     expect (remedy(clips, booking, room, hall.weather, hall.timer) == :heat_longer) == can_be_warm
 
     var warmer = copy clips
-    warm(edit warmer, booking, room, room.model(), hall.weather)
+    warm(edit warmer, booking, room, room.model(), hall)
     expect Proposal(hall, warmer).by_timer.is_cold(entry.place) != can_be_warm
   }
 }

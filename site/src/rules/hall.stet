@@ -36,6 +36,17 @@ pub data Weather { night: Int, day: Int } where coldest_weather <= night <= day 
 
 pub data Fuel { price: Pence, efficiency: Percent }
 
+// How far above what each booking wants the page aims. Each clip leaves warmth in the walls that
+// the later ones rely on, so with nothing in hand a small trim on Monday can chill the whole week.
+pub table InHand | degrees: Degrees | label: Str {
+  nothing        | 0.0              | "0"
+  half           | 0.5              | "½"
+  one            | 1.0              | "1"
+  two            | 2.0              | "2"
+}
+
+pub InHand is Json
+
 // `clips` is none for as long as they follow the bookings, and haven't been trimmed by hand.
 pub data Hall {
   rooms: List<Room>,
@@ -43,6 +54,7 @@ pub data Hall {
   fuel: Fuel,
   timer: Timer,
   clips: Heating? = none,
+  in_hand: InHand = :half,
 } where 1 <= rooms.size <= most_rooms
 
 pub Hall is Json

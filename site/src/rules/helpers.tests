@@ -51,6 +51,13 @@ pub fn hall_with(bookings: List<Booking>) -> Hall {
   hall
 }
 
+// The hall of the owner's cases for cutting the waste, with its party on Saturday.
+pub fn party_hall() -> Hall {
+  party = Booking { name: "Party", day: :saturday, span: span("14:00-16:00"), wanted: 16.0 }
+  room = Room { name: "Hall", radiators: 20.0, thermostat: 20.0, walls: :brick, bookings: [party] }
+  Hall { ..example.empty_hall(), rooms: [room] }
+}
+
 // A hall such as a caretaker might have, with up to four unlike rooms and a week of bookings in
 // each, in no order. Some of those are too much for their radiators or their thermostat.
 pub fn varied_hall(seed: Int) -> Hall {

@@ -74,7 +74,7 @@ pub fn follow_bookings(is_following: Bool) {
 pub fn warm_up(cold: ColdBooking) {
   room = @hall.rooms[cold.place.room]
   var warmer = copy @clips
-  warm(edit warmer, cold.booking, room, room.model(), @hall.weather)
+  warm(edit warmer, cold.booking, room, room.model(), @hall)
   set_clips(warmer)
 }
 

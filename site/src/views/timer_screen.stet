@@ -7,6 +7,7 @@ import ../rules/timer { Capacity, most_switch_times }
 import ../state/plan
 import ../state/saved
 import ./dial { Dial }
+import ./savings { Savings }
 import ./squeeze_chart { SqueezeChart }
 import ./verdict { ColdList, Cost, OvernightNotes, SwitchTimes }
 
@@ -34,7 +35,7 @@ pub view TimerScreen(on.show_timeline) {
       <OvernightNotes/>
       <footer>
         <div>
-          <Cost/>
+          <Cost><Savings/></Cost>
           <p class="muted weather-note">
             "That's for {plan.hall.weather.night}° at night and {plan.hall.weather.day}° by day."
           </p>

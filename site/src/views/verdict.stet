@@ -53,13 +53,14 @@ pub view SwitchTimes() {
   </p>
 }
 
-pub view Cost() {
+pub view Cost(children: view()) {
   <section class="cost">
     <p class="figure"><strong>{pounds_text(plan.by_timer.pence)}</strong>" a week, estimated"</p>
     <p class="muted">
       "On for {length_text(plan.by_timer.heating.minutes())}, using {plan.by_timer.fuel_kwh.to_fixed(0)} kWh. "
       "Your clips alone would cost {pounds_text(plan.by_clips.pence)}."
     </p>
+    children()
   </section>
 }
 
