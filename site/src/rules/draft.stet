@@ -12,8 +12,12 @@ import ./week { Span, day_minutes, tick_at, tick_minutes }
 pub const longest_lead_hours = 12
 const longest_lead = longest_lead_hours * 60
 
+// All the heat that the hall's clips ask for, whether they're locked or not.
+pub fn clips_of(hall: Hall) -> Heating { (hall.clips else draft(hall)).plus(hall.locked) }
+
+// The locked clips stay, and their warmth is counted.
 pub fn draft(hall: Hall) -> Heating {
-  var clips = Heating {}
+  var clips = copy hall.locked
   var bookings = List<(Size, Booking)>()
   for at, room in hall.rooms {
     for booking in room.bookings {

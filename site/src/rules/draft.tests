@@ -1,6 +1,6 @@
 import ./hall { InHand }
 import ./heat { Degrees }
-import ./helpers { hall_with, heating_of, span, varied_hall }
+import ./helpers { hall_with, heating_of, party_hall, span, varied_hall }
 import ./outlook { look_ahead }
 import ./proposal { Proposal }
 
@@ -31,6 +31,11 @@ test "a booking that wants more than the thermostat gives is heated to the therm
   hall = hall_with([hot])
   expect draft(hall) == draft(hall_with([Booking { ..choir, wanted: 20.0 }]))
   expect remedy(draft(hall), hot, hall.rooms[0], hall.weather, hall.timer) == :raise_thermostat
+}
+
+test "a locked clip stays in the draft, and its warmth is counted" {
+  hall = Hall { ..party_hall(), locked: heating_of([(:saturday, span("06:00-09:00"))]) }
+  expect draft(hall).on(:saturday).spans == [span("06:00-09:00"), span("11:55-16:00")]
 }
 
 test "heating longer is only suggested if it would work" {

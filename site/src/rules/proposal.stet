@@ -19,6 +19,9 @@ pub type Proposal {
   claim @program == propose(@clips, @hall.timer)
   claim @program.timer == @hall.timer and serves(@by_timer.heating, @clips)
 
+  // The timer is on throughout every locked clip.
+  claim serves(@by_timer.heating, @hall.locked)
+
   // `by_timer` is heated as a timer with the program's settings would heat it.
   claim obeys(@by_timer.heating, @program.groups)
 
@@ -26,9 +29,11 @@ pub type Proposal {
     and follows_from(@by_timer, @hall, @by_timer.heating)
   claim follows_from(@by_clips, @hall, @clips)
 
-pub fn Proposal.new(hall: Hall, clips: Heating) -> Proposal {
-  claim result.hall == hall and result.clips == clips
+// The hall's locked clips count, whether or not they're among those that are asked for.
+pub fn Proposal.new(hall: Hall, asked: Heating) -> Proposal {
+  claim result.hall == hall and result.clips == asked.plus(hall.locked)
 
+  clips = asked.plus(hall.locked)
   program = propose(clips, hall.timer)
   by_timer = look_ahead(hall, program.heating())
   Proposal { hall, clips, program, by_clips: look_ahead(hall, clips), by_timer }

@@ -18,6 +18,12 @@ test "the timer's cost and cold bookings are its own, and not the clips'" {
   expect proposal.by_timer.cold.map(entry => entry.booking.name) == ["Unheated"]
 }
 
+test "a locked clip is heated, even if it's left out of the clips" {
+  hall = Hall { ..hall_with([]), locked: heating_of([(:friday, span("03:00-04:00"))]) }
+  expect Proposal(hall, heating_of([(:friday, span("04:00-05:00"))])).by_timer.heating
+    == heating_of([(:friday, span("03:00-05:00"))])
+}
+
 // The proofs don't rule out a panic while forecasting, so this tries the limits of every form.
 test "the most extreme halls that can be entered have an answer" {
   set_time_limit(120s)

@@ -138,6 +138,34 @@ pub fn Schedule.remove(edit self, span: Span) {
   @spans.remove(at)
 }
 
+// On whenever either of the two is.
+pub fn Schedule.plus(self, other: Schedule) -> Schedule {
+  claim every minute: Int {
+    result.is_on(minute) == (@is_on(minute) or other.is_on(minute))
+  }
+
+  var both = copy self
+  for span in other.spans { both.add(span) }
+  both
+}
+
+// On whenever this one is and the other isn't.
+pub fn Schedule.without(self, other: Schedule) -> Schedule {
+  var rest = Schedule()
+  for span in @spans {
+    var start = span.start
+    for hole in other.spans {
+      if hole.end <= start or span.end <= hole.start { continue }
+      if start < hole.start { rest.add(Span { start, end: hole.start }) }
+      start = hole.end
+    }
+
+    if start < span.end { rest.add(Span { start, end: span.end }) }
+  }
+
+  rest
+}
+
 // The span that the heating is in at this minute.
 pub fn Schedule.span_at(self, minute: Int) -> Span? { @spans.first_where(span => span.has(minute)) }
 
@@ -148,3 +176,21 @@ pub Heating is Json
 pub fn Heating.on(self, day: Day) -> edit Schedule { @days[Int(day)] }
 
 pub fn Heating.minutes(self) -> Int { @days.sum(schedule => schedule.minutes()) }
+
+pub fn Heating.plus(self, other: Heating) -> Heating {
+  claim every day: Day {
+    every minute: Int {
+      result.on(day).is_on(minute) == (@on(day).is_on(minute) or other.on(day).is_on(minute))
+    }
+  }
+
+  var both = Heating {}
+  for at, schedule in @days { both.days[at] = schedule.plus(other.days[at]) }
+  both
+}
+
+pub fn Heating.without(self, other: Heating) -> Heating {
+  var rest = Heating {}
+  for at, schedule in @days { rest.days[at] = schedule.without(other.days[at]) }
+  rest
+}

@@ -18,6 +18,20 @@ test "the heating is on at just the minutes that were added" (spans: List<Span>)
   }
 }
 
+test "two schedules are put together and taken apart minute by minute" (
+  first: List<Span>,
+  second: List<Span>,
+) {
+  var one = Schedule(), other = Schedule()
+  for span in first { one.add(span) }
+  for span in second { other.add(span) }
+  (both, rest) = (one.plus(other), one.without(other))
+  for minute in 0..day_minutes by 5 {
+    expect both.is_on(minute) == (one.is_on(minute) or other.is_on(minute))
+    expect rest.is_on(minute) == (one.is_on(minute) and not other.is_on(minute))
+  }
+}
+
 expect Step.half.widen(Span { start: 595, end: 665 }) == Span { start: 570, end: 690 }
 expect Step.hour.widen(hours(23, 24)) == hours(23, 24)
 

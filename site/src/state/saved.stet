@@ -2,7 +2,7 @@
 import storage
 import extra/undo
 import ../rules/cold { ColdBooking }
-import ../rules/draft { draft, warm }
+import ../rules/draft { clips_of, warm }
 import ../rules/example
 import ../rules/hall { Hall }
 import ../rules/schedule { Heating }
@@ -24,7 +24,7 @@ live store = storage.slot("village-hall", example.village_hall, on.outside_chang
 fn hear_other_tab() { @history.clear() }
 
 pub live hall = @store.value
-pub live clips = @hall.clips else draft(@hall)
+pub live clips = clips_of(@hall)
 pub live is_unreadable = @store.is_unreadable
 pub live can_undo = @history.can_undo()
 pub live can_redo = @history.can_redo()
