@@ -104,7 +104,9 @@ view BesideProposal(children: view(), has_savings: Bool = false, on.show_timelin
     <aside class="panel" aria-label="Proposal">
       <WeatherSlider/>
       <Settings/>
-      <Cost>if has_savings { <Savings/> }</Cost>
+      <Cost>
+        if has_savings { <Savings/> }
+      </Cost>
       <ColdList on.show={on.show_timeline()}/>
     </aside>
   </div>

@@ -39,6 +39,9 @@ pub Span is Json
 
 pub fn Span.has(self, minute: Int) -> Bool { @start <= minute < @end }
 
+// Spans that only touch don't meet.
+pub fn Span.meets(self, other: Span) -> Bool { @start < other.end and other.start < @end }
+
 pub fn Span.minutes(self) -> Int { @end - @start }
 
 pub fn Span.label(self) -> Text { "{clock_text(@start)}–{clock_text(@end)}" }

@@ -6,6 +6,7 @@ import ../rules/draft { clips_of, warm }
 import ../rules/example
 import ../rules/hall { Hall }
 import ../rules/schedule { Heating }
+import ../rules/week { Day, Span }
 
 // Start over promises that it can be undone until the page is left, so no step is forgotten.
 var history = undo.History<Hall>.new(max_steps: Int(u32.max_value()))
@@ -25,6 +26,7 @@ fn hear_other_tab() { @history.clear() }
 
 pub live hall = @store.value
 pub live clips = clips_of(@hall)
+pub live unlocked = @clips.without(@hall.locked)
 pub live is_unreadable = @store.is_unreadable
 pub live can_undo = @history.can_undo()
 pub live can_redo = @history.can_redo()
@@ -65,7 +67,16 @@ pub fn slide(make_change: fn(edit Hall)) -> Bool {
 pub fn settle() { @is_sliding = false }
 
 // From now on the clips are the caretaker's own, and stop following the bookings.
-pub fn set_clips(clips: Heating) { change(it => it.clips = copy clips) }
+pub fn set_clips(clips: Heating) { change(it => it.clips = clips.plus(it.locked)) }
+
+// All the heat stays where it is, so the card doesn't change.
+pub fn set_lock(day: Day, clip: Span, is_locked: Bool) {
+  shown = copy @clips
+  change(it => {
+    it.clips = copy shown
+    if is_locked { it.locked.on(day).add(clip) } else { it.locked.on(day).remove(clip) }
+  })
+}
 
 pub fn follow_bookings(is_following: Bool) {
   if is_following { change(it => it.clips = none) } else { set_clips(@clips) }

@@ -1,4 +1,4 @@
-// Choosing, dragging and nudging clips. A drag saves nothing until it's let go.
+// Choosing, dragging, nudging and locking clips. A drag saves nothing until it's let go.
 import ../rules/schedule { Heating }
 import ../rules/trim { Grip, trim }
 import ../rules/week { Day, Minute, Span, day_minutes, tick_minutes }
@@ -6,7 +6,8 @@ import ./saved
 
 pub data Hold { clip: Span, grip: Grip }
 
-// `hold` is none while a new clip is being drawn. `before` is all the clips as the drag found them.
+// `hold` is none while a new clip is being drawn. `before` is the unlocked clips as the drag found
+// them.
 pub data Drag { day: Day, hold: Hold?, from: Minute, to: Minute, before: Heating }
 
 pub fn Drag.span(self) -> Span? {
@@ -21,13 +22,13 @@ var begun: Drag? = none
 var chosen: (Day, Span)? = none
 
 // A drag is over if the clips change under it, as by an undo or in another tab.
-pub live drag: Drag? = if @begun is some(it) and it.before == saved.clips { it } else { none }
+pub live drag: Drag? = if @begun is some(it) and it.before == saved.unlocked { it } else { none }
 
-// The clips as they'd be if the drag were let go now.
+// The unlocked clips as they'd be if the drag were let go now.
 pub live clips = if @drag is some(it) and it.span() is some(span) {
   replaced(it.before, it.day, it.hold?.clip, span)
 } else {
-  saved.clips
+  saved.unlocked
 }
 
 fn replaced(take heating: Heating, day: Day, clip: Span?, replacement: Span) -> Heating {
@@ -36,16 +37,24 @@ fn replaced(take heating: Heating, day: Day, clip: Span?, replacement: Span) -> 
   heating
 }
 
+// A day's clips, locked and unlocked, in order.
+pub fn clips_on(day: Day) -> List<Span> {
+  (saved.unlocked.on(day).spans + saved.hall.locked.on(day).spans).sorted_by(clip => clip.start)
+}
+
+pub fn is_locked(day: Day, clip: Span) -> Bool { saved.hall.locked.on(day).spans.has(clip) }
+
 pub fn selected_on(day: Day) -> Span? {
   (chosen_day, clip) = try @chosen
-  if chosen_day == day and saved.clips.on(day).spans.has(clip) { clip } else { none }
+  if chosen_day == day and clips_on(day).has(clip) { clip } else { none }
 }
 
 pub fn select(day: Day, clip: Span) { @chosen = (day, clip) }
 
 pub fn begin(day: Day, hold: Hold?, minute: Minute) {
   @chosen = hold.map(it => (day, it.clip))
-  @begun = Drag { day, hold, from: minute, to: minute, before: saved.clips }
+  if hold is some(it) and is_locked(day, it.clip) { return }
+  @begun = Drag { day, hold, from: minute, to: minute, before: saved.unlocked }
 }
 
 pub fn move_to(minute: Minute) {
@@ -61,7 +70,7 @@ pub fn let_go() {
 }
 
 pub fn nudge(day: Day, clip: Span, grip: Grip, ticks: Int) {
-  put(day, clip, trim(clip, grip, ticks))
+  if is_locked(day, clip) { select(day, clip) } else { put(day, clip, trim(clip, grip, ticks)) }
 }
 
 // Adds an hour of heat from this minute, or the day's last hour.
@@ -71,14 +80,25 @@ pub fn add_at(day: Day, minute: Minute) {
 }
 
 pub fn delete(day: Day, clip: Span) {
-  var changed = copy saved.clips
+  var changed = copy saved.unlocked
   changed.on(day).remove(clip)
   saved.set_clips(changed)
 }
 
-// The new span may be joined to others, so what's selected is whichever clip it ends up in.
+pub fn toggle_lock(day: Day, clip: Span) {
+  saved.set_lock(day, clip, not is_locked(day, clip))
+  select_at(day, clip)
+}
+
 fn put(day: Day, clip: Span?, replacement: Span) {
-  changed = replaced(saved.clips, day, clip, replacement)
-  @chosen = changed.on(day).span_at(replacement.start).map(span => (day, span))
+  changed = replaced(saved.unlocked, day, clip, replacement).plus(saved.hall.locked)
   if changed != saved.clips { saved.set_clips(changed) }
+  select_at(day, replacement)
+}
+
+// A span may be joined to other clips or parted by a locked one. What's selected is the first
+// unlocked clip that it ends up in, or else the locked one that has all of it.
+fn select_at(day: Day, span: Span) {
+  met = clips_on(day).filter(clip => clip.meets(span))
+  @chosen = met.min_by(clip => is_locked(day, clip)).map(clip => (day, clip))
 }

@@ -1,4 +1,4 @@
-.clip-lane { position: relative; height: 2.9rem; cursor: crosshair; outline: none; touch-action: none }
+.clip-lane { position: relative; height: 2.9rem; cursor: crosshair; outline: none; touch-action: none; isolation: isolate }
 
 .clip { top: 0.35rem; bottom: 0.35rem; border-radius: 6px; background: linear-gradient(#d9601f, #b8431a) }
 .clip.selected { z-index: 1; outline: 2px solid var(--foreground); outline-offset: 1px }
@@ -21,6 +21,12 @@
   container-type: inline-size;
 }
 
+/* A locked clip is square, and its padlock is on its top edge, where even the shortest has room. */
+.clip.locked { z-index: 2; border-radius: 0; background: #6b3a24 }
+.locked .body { cursor: pointer }
+.padlock { position: absolute; top: -0.45rem; left: 50%; translate: -50%; display: flex; padding: 2px; border: 1px solid var(--wall); border-radius: 50%; background: var(--panel); pointer-events: none }
+.padlock > :global(svg) { width: 11px; height: 11px }
+
 @container (max-width: 5.6rem) { .body span { display: none } }
 
 /* A handle reaches outside its clip, so that even a clip of five minutes can be held by each end. */
@@ -38,9 +44,14 @@ output { font-weight: 700; font-variant-numeric: tabular-nums }
 
 /* The row keeps its height when a clip is selected, so that the track doesn't move under a finger. */
 @media (max-width: 860px) {
-  .tools { display: grid; grid-template: 2.4rem 2.6rem / auto auto 1fr; gap: 0 0.4rem }
+  .tools { display: grid; grid-template: 2.4rem 2.6rem / auto auto auto 1fr; gap: 0 0.4rem }
   .tools > * { grid-row: 2; justify-self: start }
   .tools > p { grid-column: 1 / -1 }
-  .tools > :first-child { grid-area: 1 / 1 }
-  .tools > .follow { grid-area: 1 / 2 / 2 / -1; justify-self: end }
+  .tools > :first-child { grid-area: 1 / 1 / 2 / 3 }
+  .tools > .follow { grid-area: 1 / 1 / 2 / -1; justify-self: end }
+}
+
+/* Where the row is short of room, its buttons' words are only read out. */
+@media (width <= 540px), (1100px < width <= 1240px) {
+  .words { position: absolute; width: 1px; height: 1px; overflow: hidden; clip-path: inset(50%) }
 }

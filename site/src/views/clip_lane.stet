@@ -35,7 +35,7 @@ pub view ClipLane() {
     on.pointerup={if @pointer == event.id { let_go() }}
     on.pointercancel={trimming.cancel()}
   >
-    for at, clip in saved.clips.on(playhead.day).spans key at {
+    for at, clip in trimming.clips_on(playhead.day) key at {
       shown = if @drag is some(it) and it.hold?.clip == clip { it.span() else clip } else { clip }
       <Clip clip={clip} shown={shown} on.press={@pressed = Hold { clip, grip: value }}/>
     }
@@ -50,20 +50,25 @@ pub view ClipLane() {
 // The focus doesn't select a clip, since it passes the earlier ones on its way to the buttons.
 view Clip(clip: Span, shown: Span, on.press: Grip) {
   live is_selected = trimming.selected_on(playhead.day) == clip
+  live is_locked = trimming.is_locked(playhead.day, clip)
 
-  <Bar span={shown} class="clip" class.selected={@is_selected}>
+  <Bar span={shown} class="clip" class.selected={@is_selected} class.locked={@is_locked}>
     <button
       class="plain body"
       id={if @is_selected { "selected-clip" } else { none }}
-      aria-label="Clip {shown.label()}"
+      aria-label={if @is_locked { "Clip {shown.label()}, locked" } else { "Clip {shown.label()}" }}
       aria-pressed={@is_selected}
       on.pointerdown={on.press(:whole)}
       on.keydown={use_key(event, clip)}
     >
       <span>{shown.label()}</span>
     </button>
-    <span class="handle start" on.pointerdown={on.press(:start)}></span>
-    <span class="handle finish" on.pointerdown={on.press(:end)}></span>
+    if @is_locked {
+      <span class="padlock"><Icon name={icons.lock}/></span>
+    } else {
+      <span class="handle start" on.pointerdown={on.press(:start)}></span>
+      <span class="handle finish" on.pointerdown={on.press(:end)}></span>
+    }
   </Bar>
 }
 
@@ -91,6 +96,7 @@ fn focus_selected() { Window.focus("selected-clip") }
 
 // The focus moves off the clip, or a key that's held would go on to delete the next one.
 fn delete(clip: Span) {
+  if trimming.is_locked(playhead.day, clip) { return trimming.select(playhead.day, clip) }
   trimming.delete(playhead.day, clip)
   Window.focus("clips")
 }
@@ -102,10 +108,17 @@ pub view ClipTools() {
     </button>
     if trimming.selected_on(playhead.day) is some(clip) {
       shown = trimming.drag?.span() else clip
+      is_locked = trimming.is_locked(playhead.day, clip)
+      <button class="ghost small" on.click={trimming.toggle_lock(playhead.day, clip)}>
+        <Icon name={if is_locked { icons.lock_open } else { icons.lock }}/>
+        <span class="words">
+          if is_locked { "Unlock clip" } else { "Lock clip" }
+        </span>
+      </button>
       <Nudger label="On" clip={clip} grip={:start} minute={shown.start}/>
       <Nudger label="Off" clip={clip} grip={:end} minute={shown.end}/>
-      <button class="ghost small" on.click={delete(clip)}>
-        <Icon name={icons.trash}/>"Delete clip"
+      <button class="ghost small" disabled={is_locked} on.click={delete(clip)}>
+        <Icon name={icons.trash}/><span class="words">"Delete clip"</span>
       </button>
     } else {
       <p class="muted">"Drag a clip's ends to trim it, or drag on its track to draw another."</p>
@@ -123,11 +136,14 @@ pub view ClipTools() {
 }
 
 view Nudger(label: Str, clip: Span, grip: Grip, minute: Minute) {
+  is_locked = trimming.is_locked(playhead.day, clip)
+
   <div class="nudger">
     <span class="muted">{label}</span>
     <button
       class="ghost icon small"
       aria-label="{label} earlier"
+      disabled={is_locked}
       on.click={trimming.nudge(playhead.day, clip, grip, -1)}
     >
       <Icon name={icons.chevron_left}/>
@@ -136,6 +152,7 @@ view Nudger(label: Str, clip: Span, grip: Grip, minute: Minute) {
     <button
       class="ghost icon small"
       aria-label="{label} later"
+      disabled={is_locked}
       on.click={trimming.nudge(playhead.day, clip, grip, 1)}
     >
       <Icon name={icons.chevron_right}/>

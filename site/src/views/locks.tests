@@ -1,0 +1,158 @@
+import test_tabs { BrowserTab, css, open_tab, wait }
+import ../pages { clips_on, open_hall }
+import ../rules/hall { Hall }
+import ../rules/helpers { heating_of, party_hall, span }
+import ../rules/schedule { Heating }
+
+with test_tabs
+
+fn saturday(spans: [Str]) -> Heating { heating_of(spans.map(text => (:saturday, span(text)))) }
+
+fn open_saturday(hall: Hall) -> BrowserTab {
+  tab = open_hall(hall)
+  _ = clips_on(tab, "Sat")
+  tab
+}
+
+fn open_with_lock(locked: Str, unlocked: [Str]) -> BrowserTab {
+  open_saturday(Hall { ..party_hall(), clips: saturday(unlocked), locked: saturday([locked]) })
+}
+
+fn card(tab: BrowserTab) -> List<Text> { tab.texts(css(".settings :is(dt, dd), .figure strong")) }
+
+fn drag(tab: BrowserTab, from: F64, to: F64) {
+  hour = tab.bounding_box(css(".clip-lane")).width / 24.0
+  tab.point_at(css(".clip-lane"), from * hour, 20.0)
+  tab.pointer_down()
+  tab.point_at(css(".clip-lane"), to * hour, 20.0)
+  tab.pointer_up()
+}
+
+test "a lock shows as a padlock, is saved, and stops the clips following the bookings" {
+  tab = open_saturday(party_hall())
+  before = card(tab)
+  tab.click("Clip 09:50–16:00")
+  expect tab.count(css(".padlock")) == 0
+  tab.click("Lock clip")
+  expect card(tab) == before and not tab.is_checked("Clips follow the bookings")
+  tab.reload()
+  expect clips_on(tab, "Sat") == ["09:50–16:00, locked"] and tab.count(css(".padlock svg")) == 1
+}
+
+test "the keyboard locks and unlocks a clip, and each is a step to undo" {
+  tab = open_saturday(party_hall())
+  tab.press_in("Clip 09:50–16:00", "enter")
+  for _ in 0..10 {
+    if not tab.is_focused("Lock clip") { tab.press("shift+tab") }
+  }
+
+  tab.press("enter")
+  expect tab.is_visible("Clip 09:50–16:00, locked") and tab.is_focused("Unlock clip")
+  tab.press("enter")
+  expect tab.is_visible("Clip 09:50–16:00")
+  tab.press("ctrl+z")
+  expect tab.is_visible("Clip 09:50–16:00, locked")
+  tab.press("ctrl+z")
+  expect tab.is_visible("Clip 09:50–16:00") and tab.is_checked("Clips follow the bookings")
+}
+
+test "no drag, key or button changes a locked clip, or stops the others following" {
+  tab = open_saturday(Hall { ..party_hall(), locked: saturday(["06:00-09:00"]) })
+  for from in [6.1, 7.5, 8.9] { drag(tab, from, 2.0) }
+  for key in ["left", "right", "delete", "backspace"] {
+    tab.press_in("Clip 06:00–09:00, locked", key)
+    expect tab.is_focused("Clip 06:00–09:00, locked")
+  }
+
+  for button in ["On earlier", "On later", "Off earlier", "Off later", "Delete clip"] {
+    expect tab.is_disabled(button)
+  }
+
+  expect clips_on(tab, "Sat") == ["06:00–09:00, locked", "11:55–16:00"]
+  expect tab.is_disabled("Undo") and tab.is_checked("Clips follow the bookings")
+}
+
+test "heat that's drawn or dragged across a locked clip is parted by it" {
+  tab = open_with_lock("06:00-09:00", [])
+  drag(tab, 4.0, 11.0)
+  expect clips_on(tab, "Sat") == ["04:00–06:00", "06:00–09:00, locked", "09:00–11:00"]
+  drag(tab, 10.0, 9.0)
+  expect clips_on(tab, "Sat") == ["04:00–06:00", "06:00–09:00, locked", "09:00–10:00"]
+
+  // Taking away the clips beside it takes nothing from it.
+  for clip in ["Clip 09:00–10:00", "Clip 04:00–06:00"] { tab.press_in(clip, "delete") }
+  expect clips_on(tab, "Sat") == ["06:00–09:00, locked"]
+  expect card(tab).has("On 06:00, off 09:00")
+}
+
+test "a clip that's moved into a locked one leaves it the focus, and a held key does no more" {
+  tab = open_with_lock("06:00-09:00", ["09:00-09:10"])
+  tab.focus("Clip 09:00–09:10")
+  for _ in 0..4 { tab.press("left") }
+  expect tab.is_focused("Clip 06:00–09:00, locked")
+  expect clips_on(tab, "Sat") == ["06:00–09:00, locked"]
+}
+
+test "locked clips that touch are joined" {
+  tab = open_with_lock("06:00-09:00", ["09:00-11:00"])
+  tab.click("Clip 09:00–11:00")
+  tab.click("Lock clip")
+  expect clips_on(tab, "Sat") == ["06:00–11:00, locked"] and tab.is_visible("Unlock clip")
+}
+
+test "warming a booking up adds a clip beside a locked one" {
+  tab = open_with_lock("13:00-16:00", [])
+  tab.click("Warm up Party")
+  expect clips_on(tab, "Sat") == ["09:50–13:00", "13:00–16:00, locked"]
+}
+
+test "the drafted clips go around a locked one, and are joined to it when it's unlocked" {
+  tab = open_with_lock("13:00-15:00", [])
+  tab.click("Clips follow the bookings")
+  expect clips_on(tab, "Sat") == ["09:50–13:00", "13:00–15:00, locked", "15:00–16:00"]
+  before = card(tab)
+  tab.click("Clip 13:00–15:00, locked")
+  tab.click("Unlock clip")
+  expect clips_on(tab, "Sat") == ["09:50–16:00"] and card(tab) == before
+  expect not tab.is_checked("Clips follow the bookings")
+}
+
+test "a clip that another tab locks in the middle of a drag stays where it was" {
+  tab = open_saturday(Hall { ..party_hall(), clips: saturday(["06:00-09:00"]) })
+  other = open_tab("/")
+  _ = clips_on(other, "Sat")
+  other.press_in("Clip 06:00–09:00", "enter")
+
+  hour = tab.bounding_box(css(".clip-lane")).width / 24.0
+  tab.finger_down(css(".clip-lane"), 7.5 * hour, 20.0)
+  tab.finger_move(css(".clip-lane"), 13.5 * hour, 20.0)
+  expect tab.is_visible("Clip 12:00–15:00")
+  other.click("Lock clip")
+  wait(1s)
+  tab.finger_up()
+  expect clips_on(tab, "Sat") == ["06:00–09:00, locked"]
+}
+
+test "starting over takes the locks away" {
+  tab = open_with_lock("06:00-09:00", [])
+  tab.click("Start over")
+  tab.click("Load the example")
+  expect not clips_on(tab, "Sat").any(clip => clip.contains("locked"))
+}
+
+test "selecting or locking a clip never moves the track, however wide the window is" {
+  set_time_limit(120s)
+  tab = open_saturday(party_hall())
+  for width in [360, 541, 861, 1101, 1241] {
+    tab.resize(width, 900)
+    _ = clips_on(tab, "Fri")
+    height = tab.bounding_box(css(".tools")).height
+    _ = clips_on(tab, "Sat")
+    tab.press_in(css(".clip button"), "enter")
+    for button in ["Lock clip", "Unlock clip"] {
+      tab.click(button)
+      expect tab.bounding_box(css(".tools")).height == height
+      expect not tab.overflows_horizontally(css(".tools"))
+    }
+  }
+}
