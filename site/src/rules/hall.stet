@@ -71,3 +71,8 @@ pub fn Hall.booking_at(self, place: Place) -> read Booking? {
 pub fn Hall.remove_booking(edit self, place: Place) {
   @rooms[place.room].bookings.remove(place.booking)
 }
+
+// Whether any room has a booking during some of this time.
+pub fn Hall.is_booked(self, day: Day, span: Span) -> Bool {
+  @rooms.any(room => room.bookings.any(booking => booking.day == day and booking.span.meets(span)))
+}
