@@ -37,7 +37,13 @@ pub spec fn follows_from(outlook: Outlook, hall: Hall, heating: Heating) -> Bool
 pub fn look_ahead(hall: Hall, heating: Heating) -> Outlook {
   claim follows_from(result, hall, heating)
 
-  forecasts = hall.rooms.map(room => forecast(room, room.model(), hall.weather, heating))
+  outlook_of(hall, heating, hall.rooms.map(room => {
+    forecast(room, room.model(), hall.weather, heating)
+  }))
+}
+
+// A search makes the forecasts itself, so that it needn't fit the rooms' models each time.
+pub fn outlook_of(hall: Hall, heating: Heating, take forecasts: List<Forecast>) -> Outlook {
   fuel_kwh = forecasts.sum(week => week.heat_kwh) * 100.0 / F64(hall.fuel.efficiency)
   cold = find_cold(hall.rooms, forecasts)
   Outlook { heating, forecasts, cold, fuel_kwh, pence: cost(fuel_kwh, hall.fuel) }

@@ -194,3 +194,5 @@ pub fn Heating.without(self, other: Heating) -> Heating {
   for at, schedule in @days { rest.days[at] = schedule.without(other.days[at]) }
   rest
 }
+
+pub fn Heating.within(self, other: Heating) -> Heating { @without(@without(other)) }
