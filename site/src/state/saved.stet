@@ -16,13 +16,19 @@ var is_sliding = false
 // of.
 pub var was_refused = false
 
+// This goes up with every change, including an undo and another tab's.
+pub var version = 0
+
 pub const refusal =
   "The hall had been changed in another tab, so your last change wasn't made. Try it again."
 
 live store = storage.slot("village-hall", example.village_hall, on.outside_change: hear_other_tab())
 
 // An undo after another tab's change would wipe that change out.
-fn hear_other_tab() { @history.clear() }
+fn hear_other_tab() {
+  @history.clear()
+  @version += 1
+}
 
 pub live hall = @store.value
 pub live clips = clips_of(@hall)
@@ -41,6 +47,7 @@ fn save(next: Hall) -> Bool {
   })
 
   @was_refused = not is_current
+  @version += 1
   is_current
 }
 

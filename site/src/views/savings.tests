@@ -1,5 +1,6 @@
-import test_tabs { css, open_blank_tab }
-import ../pages { clips_on, open_hall }
+import json
+import test_tabs { BrowserTab, becomes_true, css, open_blank_tab, open_tab, wait }
+import ../pages { clips_on, go_to, open_hall }
 import ../rules/hall { Hall }
 import ../rules/helpers { heating_of, party_hall, span }
 
@@ -49,4 +50,122 @@ test "a hall that was saved before there was a choice has half a degree in hand"
   tab.visit("/")
   expect tab.value("Degrees in hand") == "half" and clips_on(tab, "Sat") == ["09:50–16:00"]
   expect tab.texts(css(".figure strong")) == ["£10.29"]
+}
+
+fn cut(tab: BrowserTab) {
+  tab.click("Cut the waste")
+  expect becomes_true(10s, () => status(tab) != "Looking for waste…")
+}
+
+fn status(tab: BrowserTab) -> Text { tab.texts(css(".savings [role=status]")).join("") }
+
+fn card(tab: BrowserTab) -> Text {
+  tab.texts(css(".settings :is(dt, dd), .figure strong")).join(" / ")
+}
+
+test "a cut says what it saved, a second finds nothing, and one undo takes it back" {
+  tab = open_hall(party_with("06:00-20:00"))
+  cut(tab)
+  expect card(tab) == "Mon–Fri, Sun / Nothing to set / Sat / On 09:45, off 16:00 / £10.29"
+  expect status(tab) == "Saved £10.78 a week, from £21.07 to £10.29"
+  expect not tab.is_checked("Clips follow the bookings") and tab.is_focused("Cut the waste")
+  cut(tab)
+  expect status(tab) == "Nothing to cut"
+  tab.click("Undo")
+  expect clips_on(tab, "Sat") == ["06:00–20:00"] and card(tab).ends_with("£21.07")
+  expect status(tab) == "" and tab.is_disabled("Undo")
+
+  for (in_hand, settings) in [
+    ("0", "10:15, off 16:00 / £9.47"),
+    ("2", "08:00, off 16:00 / £13.18"),
+  ] {
+    tab.type("Degrees in hand", in_hand)
+    cut(tab)
+    expect card(tab).ends_with("Sat / On {settings}")
+    tab.click("Undo")
+  }
+}
+
+test "a cold booking is as cold after a cut, and can be warmed beside its locked clip" {
+  tab = open_hall(party_with("13:00-20:00"))
+  cut(tab)
+  expect status(tab) == "Saved £6.59 a week, from £11.53 to £4.94"
+  expect tab.has_text(css(".cold-list"), "starts at 11.5°")
+  expect clips_on(tab, "Sat") == ["13:00–16:00"]
+  tab.click("Clip 13:00–16:00")
+  tab.click("Lock clip")
+  tab.click("Warm up Party")
+  expect clips_on(tab, "Sat") == ["09:50–13:00", "13:00–16:00, locked"]
+}
+
+test "a cut leaves a locked clip, and takes away one like it that isn't" {
+  night = span("03:00-04:00")
+  tab = open_hall(Hall {
+    ..party_hall(),
+    clips: heating_of([(:wednesday, night), (:thursday, night), (:saturday, span("06:00-20:00"))]),
+  })
+
+  _ = clips_on(tab, "Wed")
+  tab.click("Clip 03:00–04:00")
+  tab.click("Lock clip")
+  cut(tab)
+  expect status(tab) == "Saved £12.36 a week, from £24.30 to £11.94"
+  expect card(tab).contains("Wed / On 03:00, off 04:00 / Sat / On 09:45, off 16:00")
+  tab.reload()
+  expect clips_on(tab, "Wed") == ["03:00–04:00, locked"] and clips_on(tab, "Thu").is_empty()
+}
+
+test "with nothing to cut, the clips still follow the bookings and there's nothing to undo" {
+  tab = open_hall(party_hall())
+  cut(tab)
+  expect status(tab) == "Nothing to cut"
+  expect tab.is_checked("Clips follow the bookings") and tab.is_disabled("Undo")
+}
+
+test "the saving shows on both screens until the next change, and doesn't come back" {
+  tab = open_hall(party_with("06:00-20:00"))
+  go_to(tab, "Timer")
+  cut(tab)
+  go_to(tab, "Timeline")
+  tab.type("Playhead", "600")
+  expect status(tab).starts_with("Saved £10.78")
+  tab.type("Day temperature", "8")
+  expect status(tab) == ""
+  tab.click("Undo")
+  expect status(tab) == ""
+
+  cut(tab)
+  open_tab("/").type("Day temperature", "9")
+  wait(1s)
+  expect status(tab) == ""
+}
+
+test "the printed card has no button, and doesn't say what was saved" {
+  tab = open_hall(party_with("06:00-20:00"))
+  go_to(tab, each("Timeline", "Timer"))
+  cut(tab)
+  shown = ["Cut the waste", "Degrees in hand", "Saved £10.78 a week, from £21.07 to £10.29"]
+  expect shown.all(words => tab.is_visible(words))
+  tab.set_printing(true)
+  expect not shown.any(words => tab.is_visible(words))
+  expect tab.texts(css(".figure strong")) == ["£10.29"]
+}
+
+test "a cut shows that it's working, and doesn't wipe out a change that's made meanwhile" {
+  tab = open_hall(party_with("06:00-20:00"))
+  tab.click("Cut the waste")
+  expect status(tab) == "Looking for waste…"
+  tab.type("Degrees in hand", "2")
+  wait(1s)
+  expect status(tab) == "The hall changed meanwhile, so nothing was cut. Try it again."
+  expect clips_on(tab, "Sat") == ["06:00–20:00"] and tab.value("Degrees in hand") == "two"
+}
+
+test "a cut doesn't save over a change that its tab has missed" {
+  tab = open_hall(party_with("06:00-20:00"))
+  newer = json.encode(party_with("05:00-20:00"))
+  tab.store(:local, "village-hall", newer, is_heard: false)
+  cut(tab)
+  expect tab.stored(:local, "village-hall") == newer and status(tab) == ""
+  expect tab.has_text(css("main > .alert"), "so your last change wasn't made")
 }
