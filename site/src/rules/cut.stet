@@ -3,7 +3,7 @@
 import ./draft { clips_of }
 import ./hall { Hall }
 import ./proposal { Proposal }
-import ./safeguards { does_no_harm, is_safe }
+import ./safeguards { chills_nobody, does_no_harm, is_safe, warm_stays_warm }
 import ./savings { find_savings }
 
 // The hall with its new clips, and what its card cost before and after.
@@ -25,6 +25,11 @@ pub fn cut_waste(hall: Hall) -> Cut? {
       and (cut.pence_before, cut.pence_after) == (was.pence, now.pence)
   }
 
+  // A cut never adds a booking to the cold list.
+  claim if result is some(cut) {
+    chills_nobody(was, Proposal(cut.hall, clips_of(cut.hall)).by_timer)
+  }
+
   before = Proposal(hall, clips_of(hall))
   changed = Hall { ..hall, clips: try find_savings(before) }
   after = Proposal(changed, clips_of(changed))
@@ -33,5 +38,6 @@ pub fn cut_waste(hall: Hall) -> Cut? {
     panic("a cut would have broken its rules")
   }
 
+  proof warm_stays_warm(hall, before.by_timer, after.by_timer)
   Cut { hall: changed, pence_before, pence_after }
 }

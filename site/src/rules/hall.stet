@@ -48,7 +48,8 @@ pub table InHand | degrees: Degrees | label: Str {
 pub InHand is Json
 
 // `clips` is none for as long as they follow the bookings, and haven't been trimmed by hand.
-// The locked clips are kept apart from it, so that nothing that's done to the others can reach them.
+// The locked clips are kept apart from it, so that nothing that's done to the others can reach
+// them.
 pub data Hall {
   rooms: List<Room>,
   weather: Weather,

@@ -1,4 +1,5 @@
 // What a cut may never take away, comparing the card before it with the card after.
+import ./cold { dips, lists_just_the_cold }
 import ./forecast { Readings }
 import ./hall { Booking, Hall }
 import ./heat { Degrees }
@@ -40,6 +41,23 @@ pub spec fn does_no_harm(hall: Hall, before: Outlook, after: Outlook) -> Bool {
         )
     }
   }
+}
+
+// Whoever is on the cold list afterward was on it before.
+pub spec fn chills_nobody(before: Outlook, after: Outlook) -> Bool {
+  every entry in after.cold {
+    any earlier in before.cold { earlier.place == entry.place }
+  }
+}
+
+pub proof fn warm_stays_warm(hall: Hall, before: Outlook, after: Outlook) {
+  require before.forecasts.size == hall.rooms.size and after.forecasts.size == hall.rooms.size
+  require lists_just_the_cold(before.cold, hall.rooms, before.forecasts)
+  require lists_just_the_cold(after.cold, hall.rooms, after.forecasts)
+  require does_no_harm(hall, before, after)
+  claim chills_nobody(before, after)
+
+  prove every entry in after.cold { dips(entry.booking, before.forecasts[entry.place.room].air) }
 }
 
 pub fn is_safe(hall: Hall, before: Outlook, after: Outlook) -> Bool {

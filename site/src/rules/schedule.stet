@@ -151,10 +151,31 @@ pub fn Schedule.plus(self, other: Schedule) -> Schedule {
 
 // On whenever this one is and the other isn't.
 pub fn Schedule.without(self, other: Schedule) -> Schedule {
+  claim every minute: Int {
+    result.is_on(minute) == (@is_on(minute) and not other.is_on(minute))
+  }
+
   var rest = Schedule()
-  for span in @spans {
+  for at, span in @spans {
+    invariant every minute: Int {
+      rest.is_on(minute) == (@spans[..at].any(done => done.has(minute)) and not other.is_on(minute))
+    }
+
+    spec before = rest
     var start = span.start
-    for hole in other.spans {
+    for next, hole in other.spans {
+      invariant span.start <= start
+      invariant every passed in other.spans[..next] {
+        passed.end <= start or span.end <= passed.start
+      }
+
+      invariant start == span.start or any passed in other.spans[..next] { passed.end == start }
+      invariant every minute: Int {
+        rest.is_on(minute)
+          == (before.is_on(minute)
+            or (span.has(minute) and minute < start and not other.is_on(minute)))
+      }
+
       if hole.end <= start or span.end <= hole.start { continue }
       if start < hole.start { rest.add(Span { start, end: hole.start }) }
       start = hole.end
@@ -190,6 +211,12 @@ pub fn Heating.plus(self, other: Heating) -> Heating {
 }
 
 pub fn Heating.without(self, other: Heating) -> Heating {
+  claim every day: Day {
+    every minute: Int {
+      result.on(day).is_on(minute) == (@on(day).is_on(minute) and not other.on(day).is_on(minute))
+    }
+  }
+
   var rest = Heating {}
   for at, schedule in @days { rest.days[at] = schedule.without(other.days[at]) }
   rest

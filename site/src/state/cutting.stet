@@ -8,8 +8,11 @@ pub type Outcome = cut(pence_before: Int, pence_after: Int) | nothing_to_cut | o
 // The latest outcome, and the version of the hall that it's about.
 var latest: (Outcome, Int)? = none
 
-pub live outcome: Outcome? =
-  if @latest is some((it, version)) and version == saved.version { it } else { none }
+pub live outcome: Outcome? = if @latest is some((it, version)) and version == saved.version {
+  it
+} else {
+  none
+}
 
 pub action press() {
   skip if running
