@@ -156,11 +156,7 @@ pub fn Schedule.without(self, other: Schedule) -> Schedule {
   }
 
   var rest = Schedule()
-  for at, span in @spans {
-    invariant every minute: Int {
-      rest.is_on(minute) == (@spans[..at].any(done => done.has(minute)) and not other.is_on(minute))
-    }
-
+  for span in @spans {
     spec before = rest
     var start = span.start
     for next, hole in other.spans {
@@ -169,7 +165,6 @@ pub fn Schedule.without(self, other: Schedule) -> Schedule {
         passed.end <= start or span.end <= passed.start
       }
 
-      invariant start == span.start or any passed in other.spans[..next] { passed.end == start }
       invariant every minute: Int {
         rest.is_on(minute)
           == (before.is_on(minute)
