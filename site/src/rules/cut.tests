@@ -68,6 +68,10 @@ test "a trim that would regroup the days leaves nobody cold" {
   ]
   after = cut_from(3736, hall)
   expect after.by_timer.pence <= 3414 and after.by_timer.cold.is_empty()
+
+  // Two of Sunday's extra hours keep it with Wednesday, so Wednesday's five needn't be a clip.
+  expect after.clips
+    == clips([(:monday, "08:00-11:00"), (:wednesday, "14:05-18:00"), (:sunday, "09:55-18:00")])
 }
 
 test "the example's toddlers are no colder, and nobody joins them" {

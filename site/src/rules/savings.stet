@@ -12,7 +12,8 @@ import ./safeguards { is_safe, keeps_heat_on }
 import ./schedule { Heating }
 import ./shave { Priced, shave, shave_midnights }
 import ./squeeze { propose }
-import ./week { Day }
+import ./timer { Timer }
+import ./week { Day, Span }
 
 // Returns none if no move saves a penny.
 pub fn find_savings(now: Proposal) -> Heating? {
@@ -82,15 +83,11 @@ fn Search.try_midnights(edit self) -> Bool {
 
 fn Search.try_deleting(edit self) -> Bool {
   before = @card.pence
-  unlocked = @clips.without(@judge.hall.locked)
-  for day in Day.all {
-    for clip in unlocked.on(day).spans {
-      if @judge.hall.is_booked(day, clip) { continue }
-      var deleted = Heating {}
-      deleted.on(day).add(clip)
-      @card = @judge.card_for(@clips.without(deleted), @card.pence - 1) else continue
-      (@asked, @clips) = (@asked.without(deleted), @clips.without(deleted))
-    }
+  for (day, clip) in list_spans(@clips.without(@judge.hall.locked)) {
+    if @judge.hall.is_booked(day, clip) { continue }
+    fewer = cleared(@clips, day, clip)
+    @card = @judge.card_for(fewer, @card.pence - 1) else continue
+    (@asked, @clips) = (cleared(@asked, day, clip), fewer)
   }
 
   if @card.pence == before { return false }
@@ -112,17 +109,37 @@ fn Search.aim_for(edit self, goal: Priced) -> Bool {
     return true
   }
 
-  // Trimmed clips would regroup the days, and lose some of the timer's extra heat. Just the heat
-  // that would be lost is made into clips.
   trimmed = @asked.within(heating)
+  held = hold(trimmed, heating, @judge.hall.timer)
+  @card = @judge.card_for(held, goal.pence) else return false
+  (@asked, @clips) = (trimmed, held)
+  true
+}
+
+// The trimmed clips would regroup the days, and so lose some of this heating. This makes clips of
+// what would be lost, and then takes back each of those that the card stays the same without.
+fn hold(trimmed: Heating, heating: Heating, timer: Timer) -> Heating {
   var held = copy trimmed
   loop {
-    lost = heating.without(propose(held, goal.program.timer).heating())
+    lost = heating.without(propose(held, timer).heating())
     if lost.minutes() == 0 { break }
     held = held.plus(lost)
   }
 
-  @card = @judge.card_for(held, goal.pence) else return false
-  (@asked, @clips) = (trimmed, held)
-  true
+  for (day, extra) in list_spans(held.without(trimmed)).sorted_by(((_, span)) => -span.minutes()) {
+    fewer = cleared(held, day, extra)
+    if propose(fewer, timer).heating() == heating { held = fewer }
+  }
+
+  held
+}
+
+fn list_spans(heating: Heating) -> List<(Day, Span)> {
+  Day.all.flat_map(day => heating.on(day).spans.map(span => (day, span)))
+}
+
+fn cleared(heating: Heating, day: Day, span: Span) -> Heating {
+  var hole = Heating {}
+  hole.on(day).add(span)
+  heating.without(hole)
 }

@@ -6,7 +6,6 @@ import ./hall { InHand, Weather }
 import ./helpers { run_timer, varied_hall }
 import ./outlook { look_ahead }
 import ./timer { Program }
-import ./week { Span }
 
 // The clips follow the bookings, or were drafted for other weather, or have nothing to do with
 // them. Some stray clips run to or from midnight, and some are locked.
@@ -141,4 +140,21 @@ fn expect_a_good_cut(hall: Hall) {
 test "a cut keeps its rules, and leaves no penny that one more move would save" {
   set_time_limit(120s)
   expect_a_good_cut(wasteful_hall(each(0..200)))
+}
+
+// These are the timers on which a trim is likeliest to regroup the days.
+test "a cut is as good on a timer of a few switch times" {
+  set_time_limit(120s)
+  var hall = wasteful_hall(each(0..100))
+  (hall.timer.capacity, hall.timer.blocks) = (each(4, 6), :any_days)
+  expect_a_good_cut(hall)
+}
+
+test "extra heat stays out of the clips where other trimmed clips give the same card" {
+  // The first needs other clips than the last that were trimmed. In the second, deleting a clip
+  // ends the need for extra heat that was already held.
+  (seed, capacity) = each((310, 4), (1494, 6))
+  var hall = wasteful_hall(seed)
+  (hall.timer.capacity, hall.timer.blocks) = (capacity, :any_days)
+  expect_a_good_cut(hall)
 }
