@@ -2,8 +2,8 @@
 import random
 import ./cut { cut_waste }
 import ./draft { clips_of }
-import ./hall { InHand, Weather }
-import ./helpers { run_timer, varied_hall }
+import ./hall { Booking, Fuel, InHand, Weather }
+import ./helpers { hall_with, heating_of, run_timer, varied_hall }
 import ./outlook { look_ahead }
 import ./timer { Program }
 
@@ -157,4 +157,38 @@ test "extra heat stays out of the clips where other trimmed clips give the same 
   var hall = wasteful_hall(seed)
   (hall.timer.capacity, hall.timer.blocks) = (capacity, :any_days)
   expect_a_good_cut(hall)
+}
+
+test "a cut is as good with 56 bookings in four rooms" {
+  set_time_limit(120s)
+  var hall = wasteful_hall(each(1, 2, 4)), rng = random.new(56)
+  hall.rooms = List.filled_by(4, at => copy hall.rooms[at % hall.rooms.size])
+  for edit room in hall.rooms {
+    room.bookings = List.filled_by(14, at => {
+      start = 5 * rng.below(276)
+      Booking { ..room.bookings[0], day: Day.all[at % 7], span: Span { start, end: start + 60 } }
+    })
+  }
+
+  hall.timer = Timer { capacity: each(2, 20), step: :five, blocks: :any_days }
+  expect_a_good_cut(hall)
+}
+
+test "a cut is as good for any clips, locks, bookings, weather, fuel and timer" (
+  bookings: List<Booking>,
+  clips: List<(Day, Span)>,
+  locked: (Day, Span)?,
+  weather: Weather,
+  fuel: Fuel,
+  timer: Timer,
+) {
+  set_time_limit(120s)
+  expect_a_good_cut(Hall {
+    ..hall_with(bookings[..min(bookings.size, 8)].map(it => it)),
+    clips: heating_of(clips),
+    locked: if locked is some(clip) { heating_of([clip]) } else { Heating {} },
+    weather,
+    fuel,
+    timer,
+  })
 }
