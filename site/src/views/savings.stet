@@ -16,7 +16,7 @@ pub view Savings() {
         for choice in InHand.all { <option value={choice.name}>{choice.label}</option> }
       </select>
     </label>
-    <p role="status">{progress()}</p>
+    <div role="status">{progress()}</div>
   </div>
 }
 

@@ -35,10 +35,11 @@ pub view TimerScreen(on.show_timeline) {
       <OvernightNotes/>
       <footer>
         <div>
-          <Cost><Savings/></Cost>
+          <Cost/>
           <p class="muted weather-note">
             "That's for {plan.hall.weather.night}° at night and {plan.hall.weather.day}° by day."
           </p>
+          <Savings/>
         </div>
         <ColdList on.show={on.show_timeline()}/>
       </footer>
