@@ -14,29 +14,35 @@ The page opens on an example hall. **Start your own** clears it.
 
 1. **Rooms.** Describe up to four rooms, and add a short and a long warm-up that you've watched in each.
 2. **Bookings.** Enter a usual week, with the temperature that each booking wants.
-3. **Timeline.** Scrub or play through the week. The heating clips follow the bookings until you trim one. Drag a clip or its ends, or select it with a click or Enter and use the buttons above. The arrow keys move the clip that has the focus, and Delete removes it. Escape cancels a drag, and Ctrl+Z undoes any change since the page was opened, or since another tab last changed the hall.
+3. **Timeline.** Scrub or play through the week. The heating clips follow the bookings until you trim one. Drag a clip or its ends, or select it with a click or Enter and use the buttons above, which also lock and unlock it. The arrow keys move the clip that has the focus, and Delete removes it. Escape cancels a drag, and Ctrl+Z undoes any change since the page was opened, or since another tab last changed the hall.
 4. **Timer.** Say what the timer holds, and print the card with its settings, the week's cost and any cold bookings.
+
+**Cut the waste** and **Degrees in hand** are beside the cost, on the Timeline and the Timer screen.
 
 ## The rules
 
-These are proved, for any hall, clips and timer. The claims are in switches.stet, timer.stet, grouping.stet, squeeze.stet, cold.stet, outlook.stet and proposal.stet, in site/src/rules.
+These are proved, for any hall, clips and timer. The claims are in switches.stet, timer.stet, grouping.stet, squeeze.stet, cold.stet, outlook.stet, proposal.stet, safeguards.stet and cut.stet, in site/src/rules.
 
 - **A proposed program never uses more switch times than the timer holds, and each falls on one of its steps before 24:00.** There's always a proposal.
 - **Days in a group have identical settings.** Every day is in exactly one group, and each group is one that the timer can make, such as days in a row.
 - **Every booking that dips below its wanted temperature is listed,** once and in the order of the week, and no other is. Its temperature at the start, its lowest and its cold minutes are those of the forecast. All that goes by readings five minutes apart, from a booking's first moment to its last.
 - **The cold list and the cost are those of a timer that's set to the proposed program,** and obeys its last switch week after week. Each room is forecast with that heating, its own warm-ups and the hall's weather, and the cost is for the heat in those forecasts. Whether a forecast's temperatures and heat are right is only tested.
-- **That timer is on whenever a clip is.** Each on is for the start of a clip on one of the group's days, to within a step, or is at the day's last step. Each off is for the end of one, or is at 00:00.
+- **That timer is on whenever a clip is, and throughout every locked clip.** Each on is for the start of a clip on one of the group's days, to within a step, or is at the day's last step. Each off is for the end of one, or is at 00:00.
 - **With no clips there's no heat,** and otherwise there are no more minutes than from heating every day from the earliest start to the latest end, on the timer's steps. That there are no more than there have to be is only tested.
 
 The search for the best program is proved to end without a panic, but not to be right. Its answer is checked against these rules on every call. If it ever failed that check, the page would propose the same on and off for every day, which is proved to keep them.
 
-The proofs stop at the `Proposal` that the page draws from. They don't rule out a panic while forecasting, which would leave the page without an answer, though the most extreme halls are tested. A saved hall is checked as it's read, and one that breaks a limit is reported and not used.
+**A cut lowers the cost, keeps the three rules under Cut the waste, and adds no booking to the cold list.** It changes nothing in the hall but its unlocked clips, and the costs that it reports are those of the two cards. The search for a cut isn't proved. Its answer is checked on every call, against the card for the new clips, and that check is proved. If it ever failed, the page would say that something went wrong, and change nothing.
+
+The proofs stop at the `Proposal` that the page draws from, and the `Cut` that it saves. They don't rule out a panic while forecasting, which would leave the page without an answer, though the most extreme halls are tested. A saved hall is checked as it's read, and one that breaks a limit is reported and not used.
 
 These are only tested.
 
 - No other program that the timer can hold covers the clips in fewer minutes, and ties go to fewer switch times and then fewer groups. That's compared with a slow model, for every step and kind of group, on clips that needn't be on the steps. It's also compared with an exhaustive search of up to four switch times, on days of six slots.
 - The temperatures and the heat used, which are compared with a plain model and with cases worked by hand, and their fit to the warm-ups.
 - The clips that the page drafts, and **Warm it up,** on full weeks in up to four rooms. Where the thermostat allows, it's offered just when 12 hours of heat beforehand would take the booking off the timer's cold list.
+- That a cut finds what it should: no move that it's meant to try would save another penny, a second press finds nothing, and extra heat only becomes clips when it has to. That's judged on drawn halls, by making each move on a plain model of the timer.
+- That no drag, key or button changes a locked clip, and that locking and unlocking leave the card alone.
 - No tab saves over a change that it has missed. It refuses its own change, says so, and shows the newer hall.
 - A form stays open until it's saved or canceled, unless another tab changes the rooms themselves, or changes or moves the booking that it's editing.
 - The keyboard can trim any clip, and the focus stays with a clip that's moved or a booking that's saved.
@@ -62,13 +68,19 @@ It rewrites the clips so that the card costs less. They're then the caretaker's 
 
 It stops when none of these would save a penny within those rules: dropping one of the card's ons, making an on a step later, making an off a step earlier, deleting a clip that meets no booking, or taking freshly drafted clips. **That needn't be the cheapest card of all.** A second press finds nothing.
 
-- The timer's extra heat only becomes clips if trimmed clips wouldn't give the same card.
+- A clip meets a booking if they overlap, in any room. One that only touches a booking doesn't.
+- An off at 00:00 can move to the night before, and an on at a day's last step to the morning after, if the timer can be set that way.
+- The timer's extra heat only becomes clips if trimmed clips wouldn't give the same card, and then only the stretches that the card would change without.
+- The rules are about the card. So after a cut, a booking may rely on the timer's extra heat, and show as cold with **My clips** alone.
+- Heat that's for no booking stays if a booking that's short of its degrees in hand would be even a tenth of a degree colder without it.
 - The page says what was saved until the next change, and one undo takes it all back. "Nothing to cut" changes nothing, and leaves nothing to undo.
+- The page can be used while it works. If the hall has changed by the end, nothing is cut, and the page says so.
 
 ## Locks
 
 - Nothing changes or removes a locked clip until it's unlocked, apart from undo, redo and starting over. The timer is on throughout it.
 - Heat that's added beside or across it makes separate, unlocked clips on either side. Clips that touch join if both are locked, or neither is.
+- A clip that's moved onto a locked one loses the part that they share.
 - Locking and unlocking never change the card. Like any trim, they stop the clips following the bookings.
 - When the clips follow the bookings, the locked ones stay, and the rest are drafted with their warmth counted.
 
@@ -77,11 +89,11 @@ It stops when none of these would save a penny within those rules: dropping one 
 - One timer runs every room, and each room has its own thermostat.
 - Days in a row don't run on from Sunday to Monday. A timer with weekdays and a weekend can also treat all seven days alike.
 - A cold booking's minutes are five for each reading that's too low, up to the booking's length.
-- The proposal has the fewest minutes of heating, which may not be quite the lowest cost. It never drops a clip to save money, since that's the caretaker's choice.
+- The proposal has the fewest minutes of heating, which may not be quite the lowest cost. It never drops a clip to save money. That's for the caretaker, or for **Cut the waste.**
 - **Warm it up** can regroup the days, and so take away extra heat that another booking relied on. That booking is then listed as cold.
 - The caretaker keeps 0, ½, 1 or 2 degrees in hand. Changing that leaves his own clips alone, and the cold list still goes by what each booking wants. A new hall, or one that was saved before there was a choice, has ½ in hand and no locks.
 - The drafted clips and **Warm it up** keep each booking above what it wants by the degrees in hand, or at its thermostat if that's lower. Heating starts at most 12 hours ahead, and takes all 12 if even that falls short.
-- Clips are drafted in the order of the week, and never shortened afterward. So a booking can start well above what it wants, from the heat for another room or the warmth that Sunday leaves for Monday, and trimming may save money, up to 3% in drawn halls.
+- Clips are drafted in the order of the week, and never shortened afterward. So a booking can start well above what it wants, from the heat for another room or the warmth that Sunday leaves for Monday, which is for **Cut the waste** to trim.
 - Times are in multiples of five minutes. Clips and bookings are entered day by day, and may end at 24:00. One that runs past midnight is entered as two.
 - The week repeats, with the same weather every day. Temperatures are rounded down to a tenth of a degree.
 - A room is two temperatures, its air and its walls. The warm-ups set how fast the radiators heat the air and how fast the walls take that heat. Draughts and the walls' mass are typical values. Sun, body heat, and heat that passes between rooms are left out.
@@ -89,6 +101,6 @@ It stops when none of these would save a penny within those rules: dropping one 
 
 ## The code
 
-In site/src, rules/ has the plain functions and their claims, state/ has the vars, and views/ has what's drawn. The search for a program is in rules/search.stet, which builds on choices.stet and ways.stet.
+In site/src, rules/ has the plain functions and their claims, state/ has the vars, and views/ has what's drawn. The search for a program is in rules/search.stet, which builds on choices.stet and ways.stet. The search for a cut is in rules/savings.stet, which builds on shave.stet, and it runs in a worker.
 
 The page uses Stet's look, icons, data table, tabs, dialog, range slider, tooltips, shortcuts and undo. It leaves out extra/sortable and its dragging, since a clip is trimmed along a time axis and has to follow a finger at once, and extra/panes and extra/zoomable, since a whole day always fits the window.
