@@ -84,6 +84,19 @@ It stops when none of these would save a penny within those rules: dropping one 
 - Locking and unlocking never change the card. Like any trim, they stop the clips following the bookings.
 - When the clips follow the bookings, the locked ones stay, and the rest are drafted with their warmth counted.
 
+## Copy day
+
+It pauses the playhead, and asks which of the other six days to copy the shown day to. None is ticked at first, and at least one has to be. Cancel and Escape change nothing.
+
+- Each ticked day gets the shown day's clips, at the same times, in place of its unlocked ones. So it has heat wherever the shown day has a clip, and copying a day with no clips clears it.
+- **A ticked day keeps its own locked clips,** since nothing may remove one, and the page says which days that leaves unlike the shown day. The copies go around them or join them, as under Locks. To replace one, unlock it first.
+- A copy of a locked clip is locked too. Bookings aren't copied.
+- The clips of the shown day, and of any day that isn't ticked, never change.
+- A day runs from 00:00 to 24:00. Heat that carries on past midnight is the next day's clip, and isn't copied.
+- Like any trim, a copy stops the clips following the bookings. The card, the cost and the cold list follow at once.
+- The Timeline stays on the shown day. The page says which days were copied to until the next change, and one undo takes it all back.
+- If every clip and lock would stay as it is, the page says so and changes nothing. There's nothing to undo, and clips that follow the bookings still do.
+
 ## Other rules and limits
 
 - One timer runs every room, and each room has its own thermostat.
