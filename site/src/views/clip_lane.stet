@@ -6,6 +6,7 @@ import ../state/playhead
 import ../state/saved
 import ../state/trimming { Hold }
 import ./bars { Bar, minute_under }
+import ./copy_day { CopyDay, CopyStatus }
 
 pub view ClipLane() {
   // A press reaches the part of a clip that it's on, and then the lane, which knows the time there.
@@ -103,9 +104,12 @@ fn delete(clip: Span) {
 
 pub view ClipTools() {
   <div class="tools">
-    <button class="small" on.click={trimming.add_at(playhead.day, playhead.minute)}>
-      <Icon name={icons.plus}/>"Add a clip"
-    </button>
+    <div class="day-tools">
+      <button class="small" on.click={trimming.add_at(playhead.day, playhead.minute)}>
+        <Icon name={icons.plus}/>"Add a clip"
+      </button>
+      <CopyDay/>
+    </div>
     if trimming.selected_on(playhead.day) is some(clip) {
       shown = trimming.drag?.span() else clip
       is_locked = trimming.is_locked(playhead.day, clip)
@@ -133,6 +137,7 @@ pub view ClipTools() {
       "Clips follow the bookings"
     </label>
   </div>
+  <CopyStatus/>
 }
 
 view Nudger(label: Str, clip: Span, grip: Grip, minute: Minute) {

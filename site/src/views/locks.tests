@@ -143,7 +143,7 @@ test "starting over takes the locks away" {
 test "selecting or locking a clip never moves the track, however wide the window is" {
   set_time_limit(120s)
   tab = open_saturday(party_hall())
-  for width in [360, 541, 861, 1101, 1241] {
+  for width in [360, 461, 541, 861, 941, 1101, 1241, 1271] {
     tab.resize(width, 900)
     _ = clips_on(tab, "Fri")
     height = tab.bounding_box(css(".tools")).height

@@ -1,0 +1,148 @@
+import test_tabs { BrowserTab, css, role }
+import ../pages { clips_on, open_hall }
+import ../rules/hall { Booking, Hall }
+import ../rules/helpers { heating_of, party_hall, span }
+import ../rules/schedule { Heating }
+
+with test_tabs
+
+// The hall of the owner's cases, whose clips follow the bookings.
+fn preschool() -> Hall {
+  var hall = party_hall()
+  hall.rooms[0].bookings = [Day.monday, :tuesday, :thursday].map(day => {
+    Booking { name: "Pre-school", day, span: span("09:00-12:00"), wanted: 16.0 }
+  })
+
+  hall
+}
+
+fn heating(clips: [(Day, Str)]) -> Heating {
+  heating_of(clips.map(((day, text)) => (day, span(text))))
+}
+
+fn open_with(clips: [(Day, Str)], locked: [(Day, Str)] = []) -> BrowserTab {
+  open_hall(Hall { ..preschool(), clips: heating(clips), locked: heating(locked) })
+}
+
+fn tick(tab: BrowserTab, from: Str, days: [Str]) {
+  _ = clips_on(tab, from)
+  tab.click("Copy day")
+  for day in days { tab.click(role(:checkbox, day)) }
+}
+
+fn copy_to(tab: BrowserTab, from: Str, days: [Str]) {
+  tick(tab, from, days)
+  tab.click("Copy")
+}
+
+fn status(tab: BrowserTab) -> Text { tab.texts(css(".copied p")).join("") }
+
+fn cost(tab: BrowserTab) -> Text { tab.texts(css(".figure strong")).join("") }
+
+fn card(tab: BrowserTab) -> Text { tab.texts(css(".settings :is(dt, dd)")).join(" / ") }
+
+// Each cold booking's day and its temperature at the start, as in "Mon 15.6".
+fn cold(tab: BrowserTab) -> List<Text> {
+  tab.texts(css(".cold-list li")).map(entry => {
+    day = (entry.cut_text("Pre-school").1 else "").trim().first_bytes(3)
+    "{day} {(entry.cut_text("starts at ").1 else "").cut_text("°").0}"
+  })
+}
+
+test "a copy heats the ticked days, a second changes nothing, and one undo takes it back" {
+  tab = open_with([(:monday, "05:00-12:00")])
+  expect cost(tab) == "£11.53" and cold(tab).size == 3
+  copy_to(tab, "Mon", ["Tue", "Thu"])
+  expect card(tab) == "Mon, Tue, Thu / On 05:00, off 12:00 / Wed, Fri–Sun / Nothing to set"
+  expect cost(tab) == "£34.50" and cold(tab) == ["Mon 15.6"]
+  expect status(tab) == "Copied Monday to Tue, Thu."
+  expect tab.texts(css(".moment strong")) == ["Monday 09:30"]
+
+  copy_to(tab, "Mon", ["Tue", "Thu"])
+  expect status(tab) == "Copying Monday to Tue, Thu changes nothing." and cost(tab) == "£34.50"
+  tab.click("Undo")
+  expect cost(tab) == "£11.53" and status(tab) == "" and tab.is_disabled("Undo")
+  expect Day.all.flat_map(day => clips_on(tab, day.short)) == ["05:00–12:00"]
+}
+
+test "a copy replaces the ticked days' clips, and no other day's" {
+  tab = open_with([
+    (:monday, "05:00-12:00"),
+    (:tuesday, "06:00-10:00"),
+    (:tuesday, "18:00-21:00"),
+    (:wednesday, "18:00-21:00"),
+  ])
+  expect cost(tab) == "£28.00"
+  copy_to(tab, "Mon", ["Tue", "Thu"])
+  for day in ["Mon", "Tue", "Thu"] { expect clips_on(tab, day) == ["05:00–12:00"] }
+  expect clips_on(tab, "Wed") == ["18:00–21:00"] and cost(tab) == "£39.27"
+}
+
+test "a copy stops the clips following the bookings, until it's undone" {
+  tab = open_hall(preschool())
+  expect ["Mon", "Tue", "Thu"].flat_map(day => clips_on(tab, day))
+    == ["03:55–12:00", "06:35–12:00", "04:55–12:00"]
+  expect cost(tab) == "£34.59"
+  copy_to(tab, "Tue", ["Mon"])
+  expect clips_on(tab, "Mon") == ["06:35–12:00"] and clips_on(tab, "Thu") == ["04:55–12:00"]
+  expect not tab.is_checked("Clips follow the bookings")
+  expect cost(tab) == "£30.06" and cold(tab) == ["Mon 14.1", "Tue 15.9"]
+  tab.click("Undo")
+  expect tab.is_checked("Clips follow the bookings")
+}
+
+fn tab_to(tab: BrowserTab, name: Str) {
+  for _ in 0..10 {
+    if tab.is_focused(name) { return }
+    tab.press("tab")
+  }
+
+  panic("the keyboard didn't reach {name}")
+}
+
+test "the keyboard copies a locked clip to all six other days, and the copies are locked" {
+  tab = open_with([], locked: [(:sunday, "03:00-04:00")])
+  expect cost(tab) == "£1.65"
+  tab.press_in(css("[role=tab]", text: "Mon"), "end")
+  for button in ["Copy day", "Tick all six", "Copy"] {
+    tab_to(tab, button)
+    tab.press("enter")
+  }
+
+  expect status(tab) == "Copied Sunday to Mon, Tue, Wed, Thu, Fri, Sat."
+  expect tab.is_focused("Copy day")
+  tab.reload()
+  for day in Day.all { expect clips_on(tab, day.short) == ["03:00–04:00, locked"] }
+  expect card(tab) == "Every day / On 03:00, off 04:00" and cost(tab) == "£11.53"
+}
+
+test "copying a day with no clips clears another" {
+  tab = open_with([Day.monday, :tuesday, :thursday].map(day => (day, "05:00-12:00"[..])))
+  tick(tab, "Wed", ["Thu"])
+  expect tab.has_text(role(:dialog), "Wednesday has no clips, so this clears")
+  tab.click("Copy")
+  expect clips_on(tab, "Thu").is_empty() and cost(tab) == "£22.97" and cold(tab).has("Thu 4.4")
+}
+
+test "heat that carries on past midnight isn't copied" {
+  tab = open_with([(:friday, "22:00-00:00"), (:saturday, "00:00-02:00")])
+  expect cost(tab) == "£6.59"
+  copy_to(tab, "Fri", ["Sun"])
+  expect clips_on(tab, "Sun") == ["22:00–24:00"] and clips_on(tab, "Mon").is_empty()
+  expect cost(tab) == "£9.88"
+}
+
+test "a copy needs a day, and canceling it changes nothing" {
+  tab = open_hall(preschool())
+  tab.click("Copy day")
+  expect tab.texts(css("dialog label")) == ["Tue", "Wed", "Thu", "Fri", "Sat", "Sun"]
+  expect tab.is_disabled("Copy")
+  tab.press_in(role(:checkbox, "Fri"), "enter")
+  tab.press_in(role(:checkbox, "Fri"), "space")
+  expect tab.is_enabled("Copy")
+  if each(true, false) { tab.press("escape") } else { tab.click("Cancel") }
+  expect not tab.is_visible(role(:dialog)) and status(tab) == ""
+  expect tab.is_checked("Clips follow the bookings") and tab.is_disabled("Undo")
+  tab.click("Copy day")
+  expect Day.all[1..].all(day => not tab.is_checked(role(:checkbox, day.short)))
+}
