@@ -3,3 +3,5 @@
 fieldset button { justify-self: start }
 
 .copied p { padding: 0.4rem var(--margin); border-bottom: 1px solid var(--rule); font-size: 0.85rem; font-weight: 600 }
+
+@media print { button, .copied { display: none } }

@@ -14,21 +14,41 @@ pub view CopyDay() {
     @is_asking = true
   }
 
-  <button class="small" on.click={ask()}><Icon name={icons.copy_icon}/>"Copy day"</button>
+  // After printing, the dialog no longer knows where the focus came from.
+  fn close() {
+    @is_asking = false
+    Window.focus("copy-day")
+  }
+
+  <button class="small" id="copy-day" on.click={ask()}>
+    <Icon name={icons.copy_icon}/>"Copy day"
+  </button>
   if @is_asking {
-    <CopyForm from={playhead.day} on.close={@is_asking = false}/>
+    <CopyForm from={playhead.day} on.close={close()}/>
   }
 }
 
 view CopyForm(from: Day, on.close) {
   var is_ticked = Day.all.map(_ => false)
   var problem: Text? = none
+  var is_printing = false
   live ticked = Day.all.filter(day => day != from and @is_ticked[Int(day)])
+
+  // An open dialog would be printed in place of the page, so it steps aside and keeps its ticks.
+  task avoid_print {
+    loop {
+      await Window.wait_for(["beforeprint"])
+      @is_printing = true
+      await Window.wait_for(["afterprint"])
+      @is_printing = false
+    }
+  }
 
   fn confirm() {
     if copying.confirm(from, @ticked) { on.close() } else { @problem = saved.refusal }
   }
 
+  if @is_printing { return }
   <FormDialog
     title="Copy {from.label}'s clips"
     problem={@problem}

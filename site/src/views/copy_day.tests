@@ -1,4 +1,4 @@
-import test_tabs { BrowserTab, css, role }
+import test_tabs { BrowserTab, css, role, wait }
 import ../pages { clips_on, open_hall }
 import ../rules/hall { Booking, Hall }
 import ../rules/helpers { heating_of, party_hall, span }
@@ -145,4 +145,34 @@ test "a copy needs a day, and canceling it changes nothing" {
   expect tab.is_checked("Clips follow the bookings") and tab.is_disabled("Undo")
   tab.click("Copy day")
   expect Day.all[1..].all(day => not tab.is_checked(role(:checkbox, day.short)))
+}
+
+test "the button, the question and what was copied stay out of print" {
+  tab = open_with([(:monday, "05:00-12:00")])
+  copy_to(tab, "Mon", ["Tue"])
+  tick(tab, "Mon", ["Thu"])
+  shown = [css("button", text: "Copy day"), css(".copied p"), css("dialog")]
+  expect shown.all(target => tab.is_visible(target))
+  tab.set_printing(true)
+  expect not shown.any(target => tab.is_visible(target)) and tab.is_visible("Set the timer to")
+
+  tab.set_printing(false)
+  tab.click("Copy")
+  expect status(tab) == "Copied Monday to Thu." and tab.is_focused("Copy day")
+}
+
+test "a copy can be made by touch on a phone, and nothing overlaps" {
+  tab = open_with([(:wednesday, "05:00-12:00")])
+  width = each(360, 461)
+  tab.resize(width, 740)
+  _ = clips_on(tab, "Wed")
+  expect not tab.bounding_box("Copy day").overlaps(tab.bounding_box(css(".follow")))
+  tab.tap("Copy day")
+  wait(1s)
+  box = tab.bounding_box(role(:dialog))
+  expect box.x >= 0.0 and box.x + box.width <= F64(width)
+  expect not tab.overflows_horizontally(role(:dialog))
+  for button in ["Tick all six", "Copy"] { tab.tap(button) }
+  expect status(tab) == "Copied Wednesday to Mon, Tue, Thu, Fri, Sat, Sun."
+  expect not tab.overflows_horizontally(css("html"))
 }
