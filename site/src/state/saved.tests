@@ -30,6 +30,7 @@ test "no control saves over a change that its tab has missed" {
     ("Timeline", "Undo"),
     ("Timeline", "Redo"),
     ("Timeline", "Add a clip"),
+    ("Timeline", "Copy day > Tick all six > Copy"),
     ("Timeline", "Clips follow the bookings"),
     ("Timeline", "Warm up Toddlers"),
     ("Timeline", "Start over > Start an empty hall"),

@@ -1,4 +1,5 @@
-import test_tabs { BrowserTab, css, role, wait }
+import json
+import test_tabs { BrowserTab, css, open_tab, role, wait }
 import ../pages { clips_on, open_hall }
 import ../rules/hall { Booking, Hall }
 import ../rules/helpers { heating_of, party_hall, span }
@@ -175,4 +176,86 @@ test "a copy can be made by touch on a phone, and nothing overlaps" {
   for button in ["Tick all six", "Copy"] { tab.tap(button) }
   expect status(tab) == "Copied Wednesday to Mon, Tue, Thu, Fri, Sat, Sun."
   expect not tab.overflows_horizontally(css("html"))
+}
+
+test "a ticked day keeps its locked clips, and the page says so" {
+  tab = open_with([(:monday, "05:00-12:00"), (:tuesday, "18:00-21:00")], locked: [
+    (:monday, "02:00-03:00"), (:tuesday, "06:00-07:00"), (:thursday, "03:00-04:00"),
+  ])
+  copy_to(tab, "Mon", ["Tue", "Wed", "Thu"])
+  expect status(tab) == "Copied Monday to Tue, Wed, Thu. The locked clips on Tue, Thu were kept."
+  expect clips_on(tab, "Tue")
+    == ["02:00–03:00, locked", "05:00–06:00", "06:00–07:00, locked", "07:00–12:00"]
+  expect clips_on(tab, "Thu") == ["02:00–04:00, locked", "05:00–12:00"]
+
+  // One undo takes back the copied locks too.
+  tab.click("Undo")
+  expect clips_on(tab, "Tue") == ["06:00–07:00, locked", "18:00–21:00"]
+}
+
+test "a day with only a locked clip isn't cleared, and the clips still follow the bookings" {
+  tab = open_hall(Hall { ..preschool(), locked: heating([(:sunday, "03:00-04:00")]) })
+  copy_to(tab, "Fri", ["Sat", "Sun"])
+  expect status(tab)
+    == "Copying Friday to Sat, Sun changes nothing. The locked clips on Sun were kept."
+  expect clips_on(tab, "Sun") == ["03:00–04:00, locked"]
+  expect tab.is_checked("Clips follow the bookings") and tab.is_disabled("Undo")
+}
+
+test "a copied lock can be unlocked, and leaves its heat" {
+  tab = open_with([], locked: [(:sunday, "03:00-04:00")])
+  copy_to(tab, "Sun", ["Mon"])
+  _ = clips_on(tab, "Mon")
+  tab.press_in("Clip 03:00–04:00, locked", "enter")
+  tab.click("Unlock clip")
+  expect clips_on(tab, "Mon") == ["03:00–04:00"] and clips_on(tab, "Sun") == ["03:00–04:00, locked"]
+}
+
+test "asking pauses the playhead, so midnight doesn't change the day that's copied" {
+  tab = open_with([(:monday, "05:00-12:00")])
+  tab.type("Playhead", "1380")
+  tab.click("Play")
+  tick(tab, "Mon", ["Thu"])
+  wait(2s)
+  tab.click("Copy")
+  expect status(tab) == "Copied Monday to Thu." and tab.is_visible("Play")
+  expect tab.has_text(css(".moment strong"), "Monday 23:")
+}
+
+test "what was copied shows until the next change, and doesn't come back" {
+  tab = open_with([(:monday, "05:00-12:00")])
+  copy_to(tab, "Mon", ["Tue"])
+  tick(tab, "Wed", ["Tue"])
+  tab.click("Cancel")
+  for screen in ["Timer", "Timeline"] { tab.click(role(:tab, screen)) }
+  expect status(tab) == "Copied Monday to Tue."
+  tab.type("Day temperature", "8")
+  expect status(tab) == ""
+  tab.click("Undo")
+  expect status(tab) == ""
+}
+
+test "a copy goes by the clips and locks that another tab has changed while it was asking" {
+  tab = open_with([(:monday, "05:00-12:00"), (:tuesday, "18:00-21:00")])
+  tick(tab, "Mon", ["Tue"])
+  other = open_tab("/")
+  other.press_in("Clip 05:00–12:00", "right")
+  _ = clips_on(other, "Tue")
+  other.press_in("Clip 18:00–21:00", "enter")
+  other.click("Lock clip")
+  wait(1s)
+  tab.click("Copy")
+  wait(1s)
+  expect clips_on(other, "Tue") == ["05:05–12:05", "18:00–21:00, locked"]
+}
+
+test "a copy that a missed change stopped keeps its ticks, and can be made again" {
+  tab = open_with([(:monday, "05:00-12:00")])
+  tick(tab, "Mon", ["Tue"])
+  newer = Hall { ..preschool(), clips: heating([(:monday, "06:00-12:00")]) }
+  tab.store(:local, "village-hall", json.encode(newer), is_heard: false)
+  tab.click("Copy")
+  expect tab.has_text(css("dialog .alert"), "so your last change wasn't made") and status(tab) == ""
+  tab.click("Copy")
+  expect clips_on(tab, "Tue") == ["06:00–12:00"]
 }
