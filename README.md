@@ -14,14 +14,14 @@ The page opens on an example hall. **Start your own** clears it.
 
 1. **Rooms.** Describe up to four rooms, and add a short and a long warm-up that you've watched in each.
 2. **Bookings.** Enter a usual week, with the temperature that each booking wants.
-3. **Timeline.** Scrub or play through the week. The heating clips follow the bookings until you trim one. Drag a clip or its ends, or select it with a click or Enter and use the buttons above, which also lock and unlock it. The arrow keys move the clip that has the focus, and Delete removes it. Escape cancels a drag, and Ctrl+Z undoes any change since the page was opened, or since another tab last changed the hall.
+3. **Timeline.** Scrub or play through the week. The heating clips follow the bookings until you trim one. Drag a clip or its ends, or select it with a click or Enter and use the buttons above, which also lock and unlock it. The arrow keys move the clip that has the focus, and Delete removes it. **Copy day** gives other days the shown day's clips. Escape cancels a drag, and Ctrl+Z undoes any change since the page was opened, or since another tab last changed the hall.
 4. **Timer.** Say what the timer holds, and print the card with its settings, the week's cost and any cold bookings.
 
 **Cut the waste** and **Degrees in hand** are beside the cost, on the Timeline and the Timer screen.
 
 ## The rules
 
-These are proved, for any hall, clips and timer. The claims are in switches.stet, timer.stet, grouping.stet, squeeze.stet, cold.stet, outlook.stet, proposal.stet, safeguards.stet and cut.stet, in site/src/rules.
+These are proved, for any hall, clips and timer. The claims are in switches.stet, timer.stet, grouping.stet, squeeze.stet, cold.stet, outlook.stet, proposal.stet, safeguards.stet, cut.stet and day_copy.stet, in site/src/rules.
 
 - **A proposed program never uses more switch times than the timer holds, and each falls on one of its steps before 24:00.** There's always a proposal.
 - **Days in a group have identical settings.** Every day is in exactly one group, and each group is one that the timer can make, such as days in a row.
@@ -34,7 +34,9 @@ The search for the best program is proved to end without a panic, but not to be 
 
 **A cut lowers the cost, keeps the three rules under Cut the waste, and adds no booking to the cold list.** It changes nothing in the hall but its unlocked clips, and the costs that it reports are those of the two cards. The search for a cut isn't proved. Its answer is checked on every call, against the card for the new clips, and that check is proved. If it ever failed, the page would say that something went wrong, and change nothing.
 
-The proofs stop at the `Proposal` that the page draws from, and the `Cut` that it saves. They don't rule out a panic while forecasting, which would leave the page without an answer, though the most extreme halls are tested. A saved hall is checked as it's read, and one that breaks a limit is reported and not used.
+**After a copy, each ticked day has heat just where the shown day has a clip or it has a locked clip of its own.** The shown day and the days that weren't ticked keep their clips and locks, and no day loses any of a locked clip. Just the copies of locked clips are newly locked. A copy is only made if some clip or lock would change, and then the clips stop following the bookings, and the rest of the hall is as it was. That the page passes on the right days, and what it says afterward, are only tested.
+
+The proofs stop at the `Proposal` that the page draws from, and the hall that it saves after a cut or a copy. They don't rule out a panic while forecasting, which would leave the page without an answer, though the most extreme halls are tested. A saved hall is checked as it's read, and one that breaks a limit is reported and not used.
 
 These are only tested.
 
@@ -86,7 +88,7 @@ It stops when none of these would save a penny within those rules: dropping one 
 
 ## Copy day
 
-It pauses the playhead, and asks which of the other six days to copy the shown day to. None is ticked at first, and at least one has to be. Cancel and Escape change nothing.
+It pauses the playhead, and asks which of the other six days to copy the shown day to. None is ticked at first, and at least one has to be. Cancel and Escape change nothing. It's never printed, even while it's asking.
 
 - Each ticked day gets the shown day's clips, at the same times, in place of its unlocked ones. So it has heat wherever the shown day has a clip, and copying a day with no clips clears it.
 - **A ticked day keeps its own locked clips,** since nothing may remove one, and the page says which days that leaves unlike the shown day. The copies go around them or join them, as under Locks. To replace one, unlock it first.
@@ -116,4 +118,4 @@ It pauses the playhead, and asks which of the other six days to copy the shown d
 
 In site/src, rules/ has the plain functions and their claims, state/ has the vars, and views/ has what's drawn. The search for a program is in rules/search.stet, which builds on choices.stet and ways.stet. The search for a cut is in rules/savings.stet, which builds on shave.stet, and it runs in a worker.
 
-The page uses Stet's look, icons, data table, tabs, dialog, range slider, tooltips, shortcuts and undo. It leaves out extra/sortable and its dragging, since a clip is trimmed along a time axis and has to follow a finger at once, and extra/panes and extra/zoomable, since a whole day always fits the window.
+The page uses Stet's look, icons, data table, tabs, dialog, range slider, tooltips, shortcuts and undo. It leaves out extra/sortable and its dragging, since a clip is trimmed along a time axis and has to follow a finger at once, and extra/panes and extra/zoomable, since a whole day always fits the window. Copy day leaves out the combobox's MultiSelect, since six checkboxes need no typing, and toasts, since its message has to last just until the next change.
