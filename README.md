@@ -21,22 +21,22 @@ The page opens on an example hall. **Start your own** clears it.
 
 ## The rules
 
-These are proved, for any hall, clips and timer. The claims are in switches.stet, timer.stet, grouping.stet, squeeze.stet, cold.stet, outlook.stet, proposal.stet, safeguards.stet, cut.stet and day_copy.stet, in site/src/rules.
+These are proved, for any hall, clips and timer. The *program* is the groups of days and the switch times that the page proposes, and the *card* shows it.
 
 - **A proposed program never uses more switch times than the timer holds, and each falls on one of its steps before 24:00.** There's always a proposal.
 - **Days in a group have identical settings.** Every day is in exactly one group, and each group is one that the timer can make, such as days in a row.
 - **Every booking that dips below its wanted temperature is listed,** once and in the order of the week, and no other is. Its temperature at the start, its lowest and its cold minutes are those of the forecast. All that goes by readings five minutes apart, from a booking's first moment to its last.
 - **The cold list and the cost are those of a timer that's set to the proposed program,** and obeys its last switch week after week. Each room is forecast with that heating, its own warm-ups and the hall's weather, and the cost is for the heat in those forecasts. Whether a forecast's temperatures and heat are right is only tested.
-- **That timer is on whenever a clip is, and throughout every locked clip.** Each on is for the start of a clip on one of the group's days, to within a step, or is at the day's last step. Each off is for the end of one, or is at 00:00.
-- **With no clips there's no heat,** and otherwise there are no more minutes than from heating every day from the earliest start to the latest end, on the timer's steps. That there are no more than there have to be is only tested.
+- **That timer is on whenever a clip is, locked or not.** It may be on at other times too. Each on is within a step of the start of a clip on one of the group's days, or is at the day's last step. Each off is within a step of the end of one, or is at 00:00.
+- **With no clips there's no heat,** and otherwise the timer is on for no longer than if it heated every day from the earliest clip's start to the latest clip's end, on its steps. That it heats for as few minutes as it can is only tested.
 
 The search for the best program is proved to end without a panic, but not to be right. Its answer is checked against these rules on every call. If it ever failed that check, the page would propose the same on and off for every day, which is proved to keep them.
 
-**A cut lowers the cost, keeps the three rules under Cut the waste, and adds no booking to the cold list.** It changes nothing in the hall but its unlocked clips, and the costs that it reports are those of the two cards. The search for a cut isn't proved. Its answer is checked on every call, against the card for the new clips, and that check is proved. If it ever failed, the page would say that something went wrong, and change nothing.
+**A cut lowers the cost, keeps the three rules under Cut the waste, and adds no booking to the cold list,** in the weather that's set. It changes nothing in the hall but its unlocked clips, and reports the true costs of the cards before and after. The search for a cut isn't proved. Its answer is checked on every call, and that check is proved. If it ever failed, the page would say that something went wrong, and change nothing.
 
-**After a copy, each ticked day has heat just where the shown day has a clip or it has a locked clip of its own.** The shown day and the days that weren't ticked keep their clips and locks, and no day loses any of a locked clip. Just the copies of locked clips are newly locked. A copy is only made if some clip or lock would change, and then the clips stop following the bookings, and the rest of the hall is as it was. That the page passes on the right days, and what it says afterward, are only tested.
+**After a copy, each ticked day has the shown day's clips, its own locked clips, and no others.** The shown day and the days that weren't ticked keep their clips and locks. No lock is lost, and only the copies of locked clips are newly locked. A copy is only made if some clip or lock would change. The clips then stop following the bookings, and nothing else in the hall changes. That's all about clips, and not heat: the card is worked out again, so any day's heating can change, and a booking on a day that wasn't ticked can become cold. It's then listed.
 
-The proofs stop at the `Proposal` that the page draws from, and the hall that it saves after a cut or a copy. They don't rule out a panic while forecasting, which would leave the page without an answer, though the most extreme halls are tested. A saved hall is checked as it's read, and one that breaks a limit is reported and not used.
+The proofs cover the working out, and not the page around it. That the page uses what was entered and ticked, shows and prints the answers, and saves the hall is only tested. The proofs also don't rule out a panic while forecasting, which would leave the page without an answer, though the most extreme halls are tested.
 
 These are only tested.
 
@@ -48,7 +48,8 @@ These are only tested.
 - No tab saves over a change that it has missed. It refuses its own change, says so, and shows the newer hall.
 - A form stays open until it's saved or canceled, unless another tab changes the rooms themselves, or changes or moves the booking that it's editing.
 - The keyboard can trim any clip, and the focus stays with a clip that's moved or a booking that's saved.
-- All that the page draws and does, including that it makes its `Proposal` from the saved hall and the clips on the screen, and the costs of other sizes of timer. One test sets a timer from the card's words alone, and checks the clips, the hours, the nights, the cost and the cold bookings against that.
+- A saved hall is checked as it's read, and one that breaks a limit is reported and not used.
+- All that the page draws and does, including the costs of other sizes of timer. One test sets a timer from the card's words alone, and checks the clips, the hours, the nights, the cost and the cold bookings against that.
 
 The forecast hasn't been checked against a real building, so treat it as an estimate.
 
@@ -116,6 +117,6 @@ It pauses the playhead, and asks which of the other six days to copy the shown d
 
 ## The code
 
-In site/src, rules/ has the plain functions and their claims, state/ has the vars, and views/ has what's drawn. The search for a program is in rules/search.stet, which builds on choices.stet and ways.stet. The search for a cut is in rules/savings.stet, which builds on shave.stet, and it runs in a worker.
+In site/src, rules/ has the plain functions and their claims, state/ has the vars, and views/ has what's drawn. The claims behind the rules above are in switches.stet, timer.stet, grouping.stet, squeeze.stet, cold.stet, outlook.stet, proposal.stet, safeguards.stet, cut.stet and day_copy.stet. They stop at the `Proposal` that the page draws from, and the hall that a cut or a copy returns. The search for a program is in rules/search.stet, which builds on choices.stet and ways.stet. The search for a cut is in rules/savings.stet, which builds on shave.stet, and it runs in a worker.
 
 The page uses Stet's look, icons, data table, tabs, dialog, range slider, tooltips, shortcuts and undo. It leaves out extra/sortable and its dragging, since a clip is trimmed along a time axis and has to follow a finger at once, and extra/panes and extra/zoomable, since a whole day always fits the window. Copy day leaves out the combobox's MultiSelect, since six checkboxes need no typing, and toasts, since its message has to last just until the next change.
