@@ -12,6 +12,15 @@ pub fn open_hall(hall: Hall) -> BrowserTab {
   tab
 }
 
+// The example hall, on a touch screen.
+pub fn open_phone() -> BrowserTab {
+  tab = open_blank_tab()
+  tab.add_touch_screen()
+  tab.resize(390, 800)
+  tab.visit("/")
+  tab
+}
+
 // A hall whose figures can be worked out by hand. It's 0° all week, and the only heat is on Monday
 // from 09:00 to 11:00. The 18 kW of radiators add a degree in their first five minutes, and never
 // reach the thermostat. Fuel is 10p a kWh and none is wasted, so an hour of heat costs £1.80.
@@ -38,11 +47,26 @@ pub fn go_to(tab: BrowserTab, screen: Str) { tab.click(role(:tab, screen)) }
 // Shows a day on the timeline, and reads its clips.
 pub fn clips_on(tab: BrowserTab, day: Str) -> List<Text> {
   tab.click(css("[role=tab]", text: day))
+  shown_clips(tab)
+}
+
+pub fn shown_clips(tab: BrowserTab) -> List<Text> {
   List.filled_by(tab.count(css(".clip")), at => {
     label = tab.attribute(css(".clip:nth-of-type({at + 1}) button"), "aria-label") else "new"
     label.replace("Clip ", "")
   })
 }
+
+pub fn selected_clips(tab: BrowserTab) -> List<Text> {
+  shown_clips(tab).filter(clip => tab.attribute("Clip {clip}", "aria-pressed") == "true")
+}
+
+// How far along the clips' track this hour is, in pixels.
+pub fn track_x(tab: BrowserTab, hour: F64) -> F64 {
+  tab.bounding_box(css(".clip-lane")).width * hour / 24.0
+}
+
+pub fn shown_cost(tab: BrowserTab) -> Text { tab.texts(css(".figure strong")).join("") }
 
 pub fn click_beside_dialog(tab: BrowserTab) {
   tab.point_at(role(:dialog), -50.0, 5.0)
