@@ -1,6 +1,10 @@
 // Taps and clicks that slip a little on the clips' track.
 import test_tabs { BrowserTab, css, open_tab }
-import ../pages { open_phone, selected_clips, shown_clips, shown_cost, track_x }
+import ../pages {
+  open_hall, open_phone, selected_clips, shown_clips, shown_cost, simple_hall, track_x,
+}
+import ../rules/hall { Hall }
+import ../rules/helpers { heating_of, span }
 
 with test_tabs
 
@@ -40,4 +44,48 @@ test "a click that slips draws no clip, and a drag can come back to five minutes
 
   press(tab, false, 9.0 + 35.0 / 60.0, [(20.0, 0.0), (track_x(tab, 5.0 / 60.0), 0.0)])
   expect shown_clips(tab) == ["07:45–11:35", "18:25–21:30"] and shown_cost(tab) == "£74.23"
+}
+
+// On a phone a pixel is about four minutes, so any slip that's taken for a drag shows.
+fn open_afternoon_clip() -> BrowserTab {
+  tab = open_hall(Hall { ..simple_hall(), clips: heating_of([(:monday, span("12:00-18:00"))]) })
+  tab.resize(390, 800)
+  tab
+}
+
+// These are the hours of that clip's start, its middle and its end, and of the empty track.
+const places = [12.0, 15.0, 18.0, 5.0]
+
+test "a press that stays within its limit does just what a still one does, wherever it is" {
+  set_time_limit(120s)
+  (is_finger, limit) = each((false, 4.0), (true, 10.0))
+  tab = open_afternoon_clip()
+  ways = [(1.0, 0.0), (-1.0, 0.0), (0.0, 1.0), (0.8, -0.6), (-0.6, 0.8), (0.3, 0.0)]
+  slips = ways.map(((across, down)) => (across * limit, down * limit))
+  for hour in places {
+    press(tab, is_finger, hour, [])
+    when_still = selected_clips(tab)
+
+    // The last path wanders much further than the limit, without ever leaving it.
+    for path in slips.map(slip => List.filled(1, slip)) + [slips] {
+      press(tab, is_finger, if hour == 5.0 { 15.0 } else { 5.0 }, [])
+      press(tab, is_finger, hour, path)
+      expect shown_clips(tab) == ["12:00–18:00"] and tab.is_disabled("Undo")
+      expect selected_clips(tab) == when_still
+    }
+  }
+}
+
+test "a press that goes past its limit is a drag from where it began, wherever it is" {
+  set_time_limit(120s)
+  (is_finger, limit) = each((false, 4.0), (true, 10.0))
+  tab = open_afternoon_clip()
+  dragged = ["12:05–18:00", "12:05–18:05", "12:00–18:05", "05:00–05:05, 12:00–18:00"]
+  for at, hour in places {
+    for way in [1.0, -1.0] {
+      press(tab, is_finger, hour, [(way * (limit + 1.0), 0.0), (track_x(tab, 5.0 / 60.0), 0.0)])
+      expect shown_clips(tab).join(", ") == dragged[at]
+      tab.click("Undo")
+    }
+  }
 }
