@@ -100,6 +100,10 @@ It pauses the playhead, and asks which of the other six days to copy the shown d
 - The Timeline stays on the shown day. The page says which days were copied to until the next change, and one undo takes it all back.
 - If every clip and lock would stay as it is, the page says so and changes nothing. There's nothing to undo, and clips that follow the bookings still do.
 
+## Pointers and keys
+
+- A press on the clips' track that stays within 4px of where it began, or 10px for a finger, does just what a still one does. Once it goes further it's a drag, measured from where it began, and can come back to make a change of five minutes.
+
 ## Other rules and limits
 
 - One timer runs every room, and each room has its own thermostat.

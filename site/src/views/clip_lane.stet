@@ -1,5 +1,6 @@
 // The track of heating clips, and the controls for the one that's selected.
 import icons { Icon }
+import ../rules/gesture { Gesture }
 import ../rules/trim { Grip }
 import ../rules/week { Minute, Span, clock_text }
 import ../state/playhead
@@ -11,18 +12,27 @@ import ./copy_day { CopyDay, CopyStatus }
 pub view ClipLane() {
   // A press reaches the part of a clip that it's on, and then the lane, which knows the time there.
   var pressed: Hold? = none
-  var pointer: Int? = none
+  var gesture: Gesture? = none
   live drag = if trimming.drag is some(it) and it.day == playhead.day { some(it) } else { none }
 
   fn press(event: PointerEvent) {
     hold = @pressed.take()
     if event.button != 0 { return }
-    @pointer = event.id
+    @gesture = Gesture(event)
     playhead.pause()
     trimming.begin(playhead.day, hold, minute_under(event))
   }
 
-  fn let_go() {
+  fn follow(event: PointerEvent) {
+    if edit @gesture is some(it) and it.is_by(event) {
+      it.follow(event)
+      if it.kind == :drag { trimming.move_to(minute_under(event)) }
+    }
+  }
+
+  fn let_go(event: PointerEvent) {
+    if @gesture?.is_by(event) != true { return }
+    @gesture = none
     trimming.let_go()
     focus_selected()
   }
@@ -32,8 +42,8 @@ pub view ClipLane() {
     id="clips"
     tabindex="-1"
     on.pointerdown={press(event)}
-    on.pointermove={if @pointer == event.id { trimming.move_to(minute_under(event)) }}
-    on.pointerup={if @pointer == event.id { let_go() }}
+    on.pointermove={follow(event)}
+    on.pointerup={let_go(event)}
     on.pointercancel={trimming.cancel()}
   >
     for at, clip in trimming.clips_on(playhead.day) key at {

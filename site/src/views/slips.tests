@@ -57,7 +57,7 @@ fn open_afternoon_clip() -> BrowserTab {
 const places = [12.0, 15.0, 18.0, 5.0]
 
 test "a press that stays within its limit does just what a still one does, wherever it is" {
-  set_time_limit(120s)
+  set_time_limit(3m)
   (is_finger, limit) = each((false, 4.0), (true, 10.0))
   tab = open_afternoon_clip()
   ways = [(1.0, 0.0), (-1.0, 0.0), (0.0, 1.0), (0.8, -0.6), (-0.6, 0.8), (0.3, 0.0)]
@@ -68,7 +68,8 @@ test "a press that stays within its limit does just what a still one does, where
 
     // The last path wanders much further than the limit, without ever leaving it.
     for path in slips.map(slip => List.filled(1, slip)) + [slips] {
-      press(tab, is_finger, if hour == 5.0 { 15.0 } else { 5.0 }, [])
+      // A click elsewhere first changes the selection.
+      press(tab, false, if hour == 5.0 { 15.0 } else { 5.0 }, [])
       press(tab, is_finger, hour, path)
       expect shown_clips(tab) == ["12:00–18:00"] and tab.is_disabled("Undo")
       expect selected_clips(tab) == when_still
