@@ -1,6 +1,6 @@
 // Swipes that scroll the page on a phone, and the taps and drags that they mustn't be taken for.
 import test_tabs { BrowserTab, css }
-import ../pages { open_phone, shown_clips, shown_cost, track_x }
+import ../pages { go_to, open_phone, selected_clips, shown_clips, shown_cost, track_x }
 
 with test_tabs
 
@@ -8,9 +8,16 @@ fn slider() -> Text { css(".weather [role=group]") }
 
 fn track() -> Text { css(".clip-lane") }
 
+// Turns the wheel until this height on the page is as near the window's middle as it can be.
+fn scroll_to(tab: BrowserTab, y: F64) {
+  tab.scroll_by(css("html"), 0.0, tab.bounding_box(css("html")).y + y - 400.0)
+}
+
 // Swipes from halfway down an element, by so many pixels. Returns how far that scrolled the page.
 fn swipe(tab: BrowserTab, target: Str, x: F64, across: F64, down: F64) -> F64 {
-  y = tab.bounding_box(target).height / 2.0
+  box = tab.bounding_box(target)
+  scroll_to(tab, box.y - tab.bounding_box(css("html")).y)
+  y = box.height / 2.0
   tab.finger_down(target, x, y)
   before = tab.bounding_box(target).y
   if (across, down) != (0.0, 0.0) { tab.finger_move(target, x + across, y + down) }
@@ -48,4 +55,99 @@ test "a swipe up from the clips' track scrolls, and a sideways one moves a clip"
 
   expect swipe(tab, track(), track_x(tab, 20.0), track_x(tab, 1.0), 0.0) == 0.0
   expect shown_clips(tab) == ["07:40–11:30", "19:25–22:30"]
+}
+
+// Leaves one step to undo and one to redo, and returns the hall as it's saved.
+fn make_history(tab: BrowserTab) -> Text? {
+  for day in ["8", "9"] { tab.type("Day temperature", day) }
+  tab.click("Undo")
+  tab.stored(:local, "village-hall")
+}
+
+fn expect_same_history(tab: BrowserTab) {
+  go_to(tab, "Timeline")
+  expect weather(tab) == "1 to 8"
+  tab.click("Redo")
+  expect weather(tab) == "1 to 9" and tab.is_disabled("Redo")
+  for _ in 0..2 { tab.click("Undo") }
+  expect weather(tab) == "1 to 7" and tab.is_disabled("Undo")
+}
+
+test "a swipe from any control of any screen scrolls, and leaves the hall, undo and redo" {
+  set_time_limit(3m)
+  tab = open_phone()
+  hall = make_history(tab)
+  go_to(tab, each("Timeline", "Bookings", "Rooms", "Timer"))
+
+  // One control stands for the others that have its size.
+  var sizes = List<(F64, F64)>()
+  page = css("html")
+  origin = tab.bounding_box(page)
+  for box in tab.bounding_boxes(css("button, input, select, [tabindex], .handle, .room-lane")) {
+    size = (box.width.round(), box.height.round())
+    if sizes.has(size) { continue }
+    sizes.push(size)
+
+    (x, y) = (box.x - origin.x + 0.8 * box.width, box.y - origin.y + 0.5 * box.height)
+    scroll_to(tab, y)
+    before = tab.bounding_box(page).y
+    tab.finger_down(page, x, y)
+    tab.finger_move(page, x - 10.0, if before < -100.0 { y + 60.0 } else { max(y - 60.0, 1.0) })
+    tab.finger_up()
+    expect tab.stored(:local, "village-hall") == hall and tab.bounding_box(page).y != before
+  }
+
+  expect_same_history(tab)
+}
+
+test "no swipe that sets off up or down changes the weather, a clip or the selection" {
+  set_time_limit(3m)
+  tab = open_phone()
+  hall = make_history(tab)
+  tab.click("Clip 18:25–21:30")
+
+  // On the slider, these are its line, a thumb and its line. On the track they're a gap and clips.
+  target = each(slider(), track())
+  for share in [0.1, 0.45, 0.85] {
+    x = share * tab.bounding_box(target).width
+
+    // The last is too short for Chromium to scroll by.
+    for (across, down) in [(0.0, 80.0), (30.0, -32.0), (-32.0, 32.0), (5.0, -12.0)] {
+      _ = swipe(tab, target, x, across, down)
+      expect tab.stored(:local, "village-hall") == hall and weather(tab) == "1 to 8"
+      expect selected_clips(tab) == ["18:25–21:30"]
+    }
+  }
+
+  expect_same_history(tab)
+}
+
+test "a finger that lands on the slider while another is scrolling changes nothing" {
+  tab = open_phone()
+  hall = make_history(tab)
+  tab.finger_down(css(".weather strong"), 5.0, 5.0)
+  tab.finger_move(css(".weather strong"), 5.0, -60.0)
+  tab.finger_down(slider(), 300.0, 8.0, finger: 2)
+  for finger in [1, 2] { tab.finger_up(finger: finger) }
+  expect tab.stored(:local, "village-hall") == hall
+  expect_same_history(tab)
+}
+
+test "after a swipe, the slider follows the keys, and a sideways finger as one step to undo" {
+  tab = open_phone()
+  _ = swipe(tab, slider(), 300.0, 0.0, -40.0)
+  tab.press_in("Night temperature", "left")
+  expect weather(tab) == "0 to 7"
+
+  // Each thumb is 16px wide, and the slider has 35 degrees.
+  degree = (tab.bounding_box(slider()).width - 32.0) / 35.0
+  tab.finger_down(slider(), 24.0 + 22.0 * degree, 8.0)
+  for day in [10, 13] {
+    tab.finger_move(slider(), 24.0 + F64(15 + day) * degree, 8.0)
+    expect weather(tab) == "0 to {day}"
+  }
+
+  tab.finger_up()
+  tab.click("Undo")
+  expect weather(tab) == "0 to 7"
 }
