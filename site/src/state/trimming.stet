@@ -20,6 +20,7 @@ pub fn Drag.span(self) -> Span? {
 
 var begun: Drag? = none
 var chosen: (Day, Span)? = none
+var chosen_before_press: (Day, Span)? = none
 
 // A drag is over if the clips change under it, as by an undo or in another tab.
 pub live drag: Drag? = if @begun is some(it) and it.before == saved.unlocked { it } else { none }
@@ -52,6 +53,7 @@ pub fn selected_on(day: Day) -> Span? {
 pub fn select(day: Day, clip: Span) { @chosen = (day, clip) }
 
 pub fn begin(day: Day, hold: Hold?, minute: Minute) {
+  @chosen_before_press = @chosen
   @chosen = hold.map(it => (day, it.clip))
   if hold is some(it) and is_locked(day, it.clip) { return }
   @begun = Drag { day, hold, from: minute, to: minute, before: saved.unlocked }
@@ -62,6 +64,12 @@ pub fn move_to(minute: Minute) {
 }
 
 pub fn cancel() { @begun = none }
+
+// A press that turns out to be a scroll hasn't chosen anything.
+pub fn take_back() {
+  cancel()
+  @chosen = @chosen_before_press
+}
 
 pub fn let_go() {
   finished = copy @drag

@@ -1,4 +1,4 @@
-.clip-lane { position: relative; height: 2.9rem; cursor: crosshair; outline: none; touch-action: none; isolation: isolate }
+.clip-lane { position: relative; height: 2.9rem; cursor: crosshair; outline: none; touch-action: pan-y; isolation: isolate }
 
 .clip { top: 0.35rem; bottom: 0.35rem; border-radius: 6px; background: linear-gradient(#d9601f, #b8431a) }
 .clip.selected { z-index: 1; outline: 2px solid var(--foreground); outline-offset: 1px }

@@ -26,8 +26,16 @@ pub view ClipLane() {
   fn follow(event: PointerEvent) {
     if edit @gesture is some(it) and it.is_by(event) {
       it.follow(event)
-      if it.kind == :drag { trimming.move_to(minute_under(event)) }
+      match it.kind {
+        :press => {}
+        :drag => trimming.move_to(minute_under(event))
+        :swipe => take_back()
+      }
     }
+  }
+
+  fn take_back() {
+    if @gesture.take() is not none { trimming.take_back() }
   }
 
   fn let_go(event: PointerEvent) {
@@ -44,7 +52,7 @@ pub view ClipLane() {
     on.pointerdown={press(event)}
     on.pointermove={follow(event)}
     on.pointerup={let_go(event)}
-    on.pointercancel={trimming.cancel()}
+    on.pointercancel={take_back()}
   >
     for at, clip in trimming.clips_on(playhead.day) key at {
       shown = if @drag is some(it) and it.hold?.clip == clip { it.span() else clip } else { clip }
