@@ -11,6 +11,7 @@ import ./booking_form { BookingForm }
 
 // `when` is never shown. It's the tick of the week, padded so that it sorts as the week goes.
 data Row {
+  id: Text,
   place: Place,
   name: Text,
   when: Text,
@@ -40,6 +41,7 @@ fn list_rows() -> List<Row> {
       place = Place { room: room_at, booking: at }
       start = tick_at(booking.day, booking.span.start)
       rows.push(Row {
+        id: "{room.name} {booking.name} {start} {booking.span.end} {booking.wanted}",
         place,
         when: start.zero_pad(4),
         name: booking.name,
@@ -52,7 +54,18 @@ fn list_rows() -> List<Row> {
     }
   }
 
+  number_twins(edit rows)
   rows
+}
+
+// The focus stays with a row's id, so that has to say which booking it is, and not where it's kept.
+// Bookings that are just alike are numbered, and all get new ids if one of them comes or goes.
+fn number_twins(edit rows: List<Row>) {
+  var twins = Map<Text, List<Size>>()
+  for at, row in rows { twins.get_or_insert(row.id, []).push(at) }
+  for id, positions in twins {
+    for number, at in positions { rows[at].id = "{number} of {positions.size} {id}" }
+  }
 }
 
 type Form = closed | adding | editing(Place)
@@ -60,13 +73,16 @@ type Form = closed | adding | editing(Place)
 pub view Bookings() {
   var form = Form.closed
   live rows = list_rows()
-  live table = data_table.table(
-    @rows,
-    row => "{row.place.room}-{row.place.booking}",
-    columns,
-    default_sort: "when",
-    is_paged: false,
-  )
+  live table =
+    data_table.table(@rows, row => copy row.id, columns, default_sort: "when", is_paged: false)
+
+  // The focus goes to the row that takes this one's place, but to neither of its buttons.
+  fn delete(row: Row) {
+    index = @table.page.find_where(it => it.id == row.id) else return
+    saved.change(it => it.remove_booking(row.place))
+    next = @table.page.get(index) else @table.page.last() else return
+    Window.focus("buttons-{next.record.place.room}-{next.record.place.booking}")
+  }
 
   <section class="panel padded bookings">
     <div class="titled">
@@ -93,7 +109,11 @@ pub view Bookings() {
           "is_cold" => <span class="verdict" class.cold={row.is_cold}>
             if row.is_cold { "Cold" } else { "Warm" }
           </span>
-          "actions" => <RowButtons row={row} on.edit={@form = :editing(row.place)}/>
+          "actions" => <RowButtons
+            row={row}
+            on.edit={@form = :editing(row.place)}
+            on.delete={delete(row)}
+          />
           else => "{@table.cell_text(row, field)}"
         }
       }
@@ -111,8 +131,14 @@ pub view Bookings() {
 }
 
 // The next row moves up under the pointer, so the second click of a double one mustn't delete it.
-view RowButtons(row: Row, on.edit) {
-  <span class="buttons">
+view RowButtons(row: Row, on.edit, on.delete) {
+  <span
+    class="buttons"
+    id="buttons-{row.place.room}-{row.place.booking}"
+    tabindex="-1"
+    role="group"
+    aria-label="{row.name}, {row.times}"
+  >
     <button
       class="ghost icon small"
       id="edit-{row.place.room}-{row.place.booking}"
@@ -124,7 +150,7 @@ view RowButtons(row: Row, on.edit) {
     <button
       class="ghost icon small"
       aria-label="Delete {row.name}, {row.times}"
-      on.click={if event.click_count < 2 { saved.change(it => it.remove_booking(row.place)) }}
+      on.click={if event.click_count < 2 { on.delete() }}
     >
       <Icon name={icons.trash}/>
     </button>

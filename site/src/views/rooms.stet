@@ -41,7 +41,7 @@ pub view Rooms() {
 
 view RoomCard(at: Size, room: Room, on.open: Form) {
   <section class="room padded" aria-label={room.name}>
-    <div class="facts">
+    <div class="facts" tabindex="-1">
       <div>
         <h3>{room.name}</h3>
         <p class="muted">
@@ -51,9 +51,11 @@ view RoomCard(at: Size, room: Room, on.open: Form) {
       <ul>
         for index, warm_up in room.warm_ups key index {
           told = "{degrees_text(warm_up.from)} to {degrees_text(warm_up.to)} in {length_text(warm_up.minutes)}"
-          <li>
+          // The button is replaced when the room changes, and leaves the focus with its row.
+          <li tabindex="-1">
             <span><b>{told}</b> ", with {degrees_text(warm_up.outside)} outside"</span>
             <button
+              key={room}
               class="ghost icon small"
               aria-label="Delete {told}"
               on.click={
