@@ -2,7 +2,7 @@
 import json
 import test_tabs { BrowserTab, css }
 import ../pages { go_to, open_hall }
-import ../rules/hall { Booking, Hall }
+import ../rules/hall { Booking, Hall, Room }
 import ../rules/helpers { hall_with }
 import ../rules/week { Day, Span }
 
@@ -49,4 +49,34 @@ test "a booking that's moved to the far end of a long list keeps the focus" {
   left = saved_bookings(tab).filter(booking => booking.name == "Class 1")
   expect Day.all.map(day => left.count(booking => booking.day == day))
     == [times - 1, times, times, times, times, times, times]
+}
+
+test "a saved booking has the focus and is in view, in any window and order, however far it goes" {
+  set_time_limit(3m)
+  ((width, height), is_reversed) =
+    each(((1366, 900), true), ((1366, 400), false), ((390, 800), false))
+  solo = Booking { name: "Solo", day: :monday, span: Span { start: 0, end: 60 }, wanted: 18.0 }
+  var hall = hall_with([solo] + classes(2))
+  hall.rooms.push(Room { ..hall.rooms[0], name: "Stage", bookings: classes(2) })
+  tab = open_hall(hall)
+  tab.resize(width, height)
+  go_to(tab, "Bookings")
+  if is_reversed {
+    tab.click(css("th button", text: "When"))
+    tab.scroll_by(css("html"), 0.0, 100_000.0)
+  }
+
+  tab.focus("Edit Solo, Mon 00:00–01:00")
+  var day = Day.monday
+  for next in [Day.sunday, :tuesday, :wednesday, :monday, :friday] {
+    move_by_keys(tab, day, next)
+    expect_focus_in_view(tab, "Edit Solo, {next.short} 00:00–01:00", height)
+    day = next
+  }
+
+  // Deleting it there leaves the focus as far down the list.
+  for key in ["tab", "enter", "enter", "tab"] { tab.press(key) }
+  neighbor = if is_reversed { "Class 12, Thu 19:00–20:00" } else { "Class 1, Fri 08:00–09:00" }
+  expect_focus_in_view(tab, "Edit {neighbor}", height)
+  expect saved_bookings(tab) == classes(4)
 }
