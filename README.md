@@ -47,7 +47,7 @@ These are only tested.
 - That no drag, key or button changes a locked clip, and that locking and unlocking leave the card alone.
 - No tab saves over a change that it has missed. It refuses its own change, says so, and shows the newer hall.
 - A form stays open until it's saved or canceled, unless another tab changes the rooms themselves, or changes or moves the booking that it's editing.
-- The keyboard can trim any clip, and the focus stays with a clip that's moved or a booking that's saved.
+- The keyboard can trim any clip, and the focus stays with a clip that's moved or a booking that's saved, which is brought into view however long the list is.
 - A saved hall is checked as it's read, and one that breaks a limit is reported and not used.
 - All that the page draws and does, including the costs of other sizes of timer. One test sets a timer from the card's words alone, and checks the clips, the hours, the nights, the cost and the cold bookings against that.
 

@@ -76,6 +76,13 @@ pub view Bookings() {
   live table =
     data_table.table(@rows, row => copy row.id, columns, default_sort: "when", is_paged: false)
 
+  // A row that's far out of view isn't drawn, and so can't take the focus until it's revealed.
+  fn focus_saved(place: Place) {
+    row = @rows.first_where(it => it.place == place) else panic("a saved booking has a row")
+    Window.reveal_row("bookings", row.id)
+    Window.focus("edit-{place.room}-{place.booking}")
+  }
+
   // The focus goes to the row that takes this one's place, but to neither of its buttons.
   fn delete(row: Row) {
     index = @table.page.find_where(it => it.id == row.id) else return
@@ -97,6 +104,7 @@ pub view Bookings() {
       </button>
     </div>
     <data_table.Table
+      id="bookings"
       table={@table}
       label="Bookings"
       empty="Nobody has booked yet. Add a booking to begin."
@@ -124,7 +132,7 @@ pub view Bookings() {
       :editing(place) => <BookingForm
         place={place}
         on.close={@form = :closed}
-        on.move={Window.focus("edit-{value.room}-{value.booking}")}
+        on.move={focus_saved(value)}
       />
     }
   </section>
