@@ -232,3 +232,16 @@ test "wherever a clip is moved, trimmed or drawn, it's the one that the next key
     }
   }
 }
+
+test "after a drag or a drawing is undone, the keys touch no other clip" {
+  tab = open_tab("/")
+  drag(tab, 20.0, 3.0)
+  for key in ["ctrl+z", "delete"] { tab.press(key) }
+  expect clips(tab) == ["07:40–11:30", "18:25–21:30"]
+
+  drag(tab, 2.0, 4.0)
+  expect clips(tab) == ["02:00–04:00", "07:40–11:30", "18:25–21:30"]
+  for key in ["ctrl+z", "right", "delete"] { tab.press(key) }
+  expect clips(tab) == ["07:40–11:30", "18:25–21:30"]
+  expect tab.texts(css(".figure strong")) == ["£74.47"]
+}
