@@ -1,0 +1,93 @@
+// Which clip the keys act on, once the clips have changed under the focus.
+import json
+import test_tabs { BrowserTab, css, wait }
+import ../pages { open_hall, selected_clips, shown_clips, simple_hall, track_x }
+import ../rules/hall { Hall }
+import ../rules/helpers { heating_of, span }
+import ../rules/week { Day }
+
+with test_tabs
+
+fn hall_of(monday: [Str]) -> Hall {
+  clips = monday.map(text => (Day.monday, span(text)))
+  tuesday = ["02:00-03:00", "14:00-15:00"].map(text => (Day.tuesday, span(text)))
+  Hall { ..simple_hall(), clips: heating_of(clips + tuesday) }
+}
+
+const usual: List<Str> = ["08:00-11:00", "14:00-15:00", "19:00-21:00"]
+
+fn drag(tab: BrowserTab, from: F64, to: F64) {
+  tab.point_at(css(".clip-lane"), track_x(tab, from), 20.0)
+  tab.pointer_down()
+  tab.point_at(css(".clip-lane"), track_x(tab, to), 20.0)
+  tab.pointer_up()
+}
+
+// Only his own clip may be moved or deleted, and only if it's shown as selected.
+fn expect_keys_keep_to(tab: BrowserTab, own: Str) {
+  is_allowed = selected_clips(tab) == [own]
+  others = shown_clips(tab).filter(clip => not (is_allowed and clip == own))
+  for key in ["right", "delete", "left", "backspace"] {
+    tab.press(key)
+    expect others.all(clip => shown_clips(tab).has(clip))
+  }
+}
+
+test "after any undo or redo, the keys act on the clip that he was working on, or on none" {
+  set_time_limit(3m)
+
+  // The middle clip goes past another, joins one, or vanishes into one. Or else one is drawn.
+  (from, to, own) = each(
+    (14.5, 3.5, "14:00–15:00"),
+    (14.5, 22.5, "14:00–15:00"),
+    (14.5, 11.0, "14:00–15:00"),
+    (14.5, 9.5, "14:00–15:00"),
+    (2.0, 4.0, "none"),
+    (16.0, 20.0, "none"),
+  )
+  tab = open_hall(hall_of(usual))
+  drag(tab, from, to)
+  made = selected_clips(tab)[0]
+  tab.press("ctrl+z")
+  expect_keys_keep_to(tab, own)
+  tab.press("ctrl+shift+z")
+  expect_keys_keep_to(tab, made)
+}
+
+test "whatever else changes the clips, the keys act on the one that he chose, or on none" {
+  set_time_limit(3m)
+  tab = open_hall(hall_of(usual))
+  if each(false, true) { tab.click("Clip 14:00–15:00") } else { tab.focus("Clip 14:00–15:00") }
+  match each("one goes", "one comes", "his goes", "a cut", "midnight") {
+    "one goes" => change_elsewhere(tab, usual[1..])
+    "one comes" => change_elsewhere(tab, usual + ["01:00-02:00"])
+    "his goes" => change_elsewhere(tab, [usual[0], usual[2]])
+    "a cut" => tab.fire_event("Cut the waste", "click")
+    else => {
+      tab.fire_event("Playhead", "input", value: "1435")
+      tab.fire_event("Play", "click")
+    }
+  }
+
+  wait(1s)
+  expect shown_clips(tab) != ["08:00–11:00", "14:00–15:00", "19:00–21:00"]
+  expect_keys_keep_to(tab, "14:00–15:00")
+}
+
+fn change_elsewhere(tab: BrowserTab, monday: [Str]) {
+  tab.store(:local, "village-hall", json.encode(hall_of(monday)))
+}
+
+test "after any touch on the track, the keys act on the selected clip, or on none" {
+  set_time_limit(3m)
+  tab = open_hall(hall_of(usual))
+  tab.resize(390, 800)
+  tab.click("Clip 19:00–21:00")
+
+  // Chromium takes each of these for a tap, though the last two are a swipe and a drag.
+  (hour, across, down) = each((9.5, 0.0, 0.0), (4.0, 0.0, 0.0), (9.5, 0.0, 12.0), (14.5, 12.0, 0.0))
+  tab.finger_down(css(".clip-lane"), track_x(tab, hour), 20.0)
+  tab.finger_move(css(".clip-lane"), track_x(tab, hour) + across, 20.0 + down)
+  tab.finger_up()
+  expect_keys_keep_to(tab, selected_clips(tab).join(""))
+}
