@@ -74,7 +74,9 @@ pub fn slide(make_change: fn(edit Hall)) -> Bool {
 pub fn settle() { @is_sliding = false }
 
 // From now on the clips are the caretaker's own, and stop following the bookings.
-pub fn set_clips(clips: Heating) { change(it => it.clips = clips.plus(it.locked)) }
+pub fn set_clips(clips: Heating) -> ignorable Bool {
+  change(it => it.clips = clips.plus(it.locked))
+}
 
 // All the heat stays where it is, so the card doesn't change.
 pub fn set_lock(day: Day, clip: Span, is_locked: Bool) {

@@ -100,8 +100,10 @@ pub fn toggle_lock(day: Day, clip: Span) {
 
 fn put(day: Day, clip: Span?, replacement: Span) {
   changed = replaced(saved.unlocked, day, clip, replacement).plus(saved.hall.locked)
-  if changed != saved.clips { saved.set_clips(changed) }
-  select_at(day, replacement)
+  is_made = changed == saved.clips or saved.set_clips(changed)
+
+  // After a refusal, what's at that time may be a clip of another tab's.
+  if is_made { select_at(day, replacement) } else { @chosen = clip.map(it => (day, it)) }
 }
 
 // A span may be joined to other clips or parted by a locked one. What's selected is the first

@@ -57,16 +57,19 @@ test "after any undo or redo, the keys act on the clip that he was working on, o
 test "whatever else changes the clips, the keys act on the one that he chose, or on none" {
   set_time_limit(3m)
   tab = open_hall(hall_of(usual))
+  tab.type("Playhead", "1435")
   if each(false, true) { tab.click("Clip 14:00–15:00") } else { tab.focus("Clip 14:00–15:00") }
-  match each("one goes", "one comes", "his goes", "a cut", "midnight") {
+  match each("one goes", "one comes", "his goes", "a cut", "a refusal", "midnight") {
     "one goes" => change_elsewhere(tab, usual[1..])
     "one comes" => change_elsewhere(tab, usual + ["01:00-02:00"])
     "his goes" => change_elsewhere(tab, [usual[0], usual[2]])
     "a cut" => tab.fire_event("Cut the waste", "click")
-    else => {
-      tab.fire_event("Playhead", "input", value: "1435")
-      tab.fire_event("Play", "click")
+    "a refusal" => {
+      missed = hall_of(["13:00-17:00"])
+      tab.store(:local, "village-hall", json.encode(missed), is_heard: false)
+      tab.press("right")
     }
+    else => tab.fire_event("Play", "click")
   }
 
   wait(1s)

@@ -15,9 +15,17 @@ pub view ClipLane() {
   var gesture: Gesture? = none
   live drag = if trimming.drag is some(it) and it.day == playhead.day { some(it) } else { none }
 
+  // Any change to these replaces all the clips' buttons, which leaves the focus on the lane. So it
+  // can never pass to a clip that wasn't chosen.
+  live day_clips =
+    (playhead.day, saved.unlocked.on(playhead.day), saved.hall.locked.on(playhead.day))
+
   fn press(event: PointerEvent) {
     hold = @pressed.take()
     if event.button != 0 { return }
+
+    // After a tap, the browser would give the focus to whatever is nearest, selected or not.
+    if event.touch { event.prevent_default() }
     @gesture = Gesture(event)
     playhead.pause()
     trimming.begin(playhead.day, hold, minute_under(event))
@@ -56,7 +64,12 @@ pub view ClipLane() {
   >
     for at, clip in trimming.clips_on(playhead.day) key at {
       shown = if @drag is some(it) and it.hold?.clip == clip { it.span() else clip } else { clip }
-      <Clip clip={clip} shown={shown} on.press={@pressed = Hold { clip, grip: value }}/>
+      <Clip
+        key={@day_clips}
+        clip={clip}
+        shown={shown}
+        on.press={@pressed = Hold { clip, grip: value }}
+      />
     }
     if @drag is some(it) and it.hold is none and it.span() is some(span) {
       <Bar span={span} class="clip selected">
@@ -110,10 +123,11 @@ fn move(clip: Span, ticks: Int) {
   focus_selected()
 }
 
-// Clips are drawn by their position, so one that passes or joins another leaves the focus behind.
-fn focus_selected() { Window.focus("selected-clip") }
+fn focus_selected() {
+  Window.focus(if trimming.selected_on(playhead.day) is none { "clips" } else { "selected-clip" })
+}
 
-// The focus moves off the clip, or a key that's held would go on to delete the next one.
+// The focus stays near, but on no clip, so that a key that's held deletes no more.
 fn delete(clip: Span) {
   if trimming.is_locked(playhead.day, clip) { return trimming.select(playhead.day, clip) }
   trimming.delete(playhead.day, clip)
