@@ -1,5 +1,5 @@
 import test_tabs { BrowserTab, css, open_tab }
-import ../pages { go_to, open_hall, simple_hall }
+import ../pages { go_to, open_hall, shown_cost, simple_hall }
 
 with test_tabs
 
@@ -109,4 +109,39 @@ test "the cost follows the fuel, and a price that isn't one changes nothing" {
   tab.type("Price (pence a kWh)", "")
   tab.press("enter")
   expect tab.texts(css(".figure strong")) == ["£5.00"]
+}
+
+const price = "Price (pence a kWh)"
+
+fn give_price(tab: BrowserTab, text: Str) {
+  tab.type(price, text)
+  tab.press("enter")
+}
+
+fn is_refused(tab: BrowserTab) -> Bool {
+  tab.texts(css(".fuel [role=alert]"))
+    .has("That wasn't saved. Give from 0 to 200 pence, with up to four decimals.")
+}
+
+test "a price can have four decimals, and a refusal says what's allowed" {
+  tab = open_tab("/")
+  go_to(tab, "Rooms")
+  give_price(tab, "6.294")
+  expect shown_cost(tab) == "£66.96"
+  tab.reload()
+  go_to(tab, "Rooms")
+  expect tab.value(price) == "6.294"
+
+  for (text, cost) in [("6.29", "£66.92"), ("6.2945", "£66.96")] {
+    give_price(tab, text)
+    expect shown_cost(tab) == cost and not is_refused(tab)
+  }
+
+  for text in ["6.29451", "250", "abc"] {
+    give_price(tab, text)
+    expect is_refused(tab) and tab.value(price) == "6.2945" and shown_cost(tab) == "£66.96"
+  }
+
+  tab.click("Undo")
+  expect tab.value(price) == "6.29" and not is_refused(tab)
 }
