@@ -1,4 +1,5 @@
-import test_tabs { BrowserTab, css, open_tab }
+import json
+import test_tabs { BrowserTab, css, open_blank_tab, open_tab }
 import ../pages { go_to, open_hall, shown_cost, simple_hall }
 
 with test_tabs
@@ -144,4 +145,55 @@ test "a price can have four decimals, and a refusal says what's allowed" {
 
   tab.click("Undo")
   expect tab.value(price) == "6.29" and not is_refused(tab)
+}
+
+type TenThousandths = Int where 0 <= it <= 2_000_000
+
+fn four_decimals(units: Int) -> Text { "{units / 10_000}.{(units % 10_000).zero_pad(4)}" }
+
+test "any allowed price is kept, and is billed to the nearest penny" (units: TenThousandths) {
+  tab = open_rooms()
+  give_price(tab, four_decimals(units))
+  tab.reload()
+  go_to(tab, "Rooms")
+  expect tab.value(price) == four_decimals(units).trim_suffix("0").trim_suffix("0")
+
+  // The simple hall uses 36 kWh.
+  pence = shown_cost(tab).trim_prefix("£").replace(".", "").to_int() else panic("no cost")
+  expect (10_000 * pence - 36 * units).abs() <= 5_000
+}
+
+test "a price is taken just if it's from 0 to 200, with up to four decimals" {
+  tab = open_rooms()
+  for (text, shown) in [("0", "0.00"), ("0.0001", "0.0001"), (" .5 ", "0.50"), ("200", "200.00")] {
+    give_price(tab, text)
+    expect tab.value(price) == shown and not is_refused(tab)
+  }
+
+  before = tab.stored(:local, "village-hall")
+  for text in ["200.0001", "-0.0001", "0.00001", "", "6.2.9", "1,000", "7p", "9".repeat(40)] {
+    give_price(tab, text)
+    expect is_refused(tab) and tab.stored(:local, "village-hall") == before
+    give_price(tab, "200")
+    expect not is_refused(tab)
+  }
+}
+
+test "a price can have the decimal comma of a browser's language" {
+  tab = open_blank_tab()
+  tab.set_language("de")
+  tab.visit("/")
+  go_to(tab, "Rooms")
+  give_price(tab, each("6,294", "6.294"))
+  expect shown_cost(tab) == "£66.96"
+}
+
+test "a hall that was saved with two decimals opens with the same price and cost" {
+  saved_text = json.encode(simple_hall())
+  (start, some(rest)) = saved_text.cut_text(`"price":`) else panic("a hall has a price")
+  tab = open_blank_tab()
+  tab.store(:local, "village-hall", "{start}\"price\":6.29,{rest.cut(',').1 else ""}")
+  tab.visit("/")
+  go_to(tab, "Rooms")
+  expect tab.value(price) == "6.29" and shown_cost(tab) == "£2.26"
 }
