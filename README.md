@@ -118,6 +118,7 @@ It pauses the playhead, and asks which of the other six days to copy the shown d
 - The caretaker keeps 0, ½, 1 or 2 degrees in hand. Changing that leaves his own clips alone, and the cold list still goes by what each booking wants. A new hall, or one that was saved before there was a choice, has ½ in hand and no locks.
 - The drafted clips and **Warm it up** keep each booking above what it wants by the degrees in hand, or at its thermostat if that's lower. Heating starts at most 12 hours ahead, and takes all 12 if even that falls short.
 - Clips are drafted in the order of the week, and never shortened afterward. So a booking can start well above what it wants, from the heat for another room or the warmth that Sunday leaves for Monday, which is for **Cut the waste** to trim.
+- Fuel costs from 0 to 200 pence a kWh, with up to four decimals. Any other price is refused, in words that last until the next change.
 - Times are in multiples of five minutes. Clips and bookings are entered day by day, and may end at 24:00. One that runs past midnight is entered as two.
 - The week repeats, with the same weather every day. Temperatures are rounded down to a tenth of a degree.
 - A room is two temperatures, its air and its walls. The warm-ups set how fast the radiators heat the air and how fast the walls take that heat. Draughts and the walls' mass are typical values. Sun, body heat, and heat that passes between rooms are left out.

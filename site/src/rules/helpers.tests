@@ -96,7 +96,10 @@ pub fn varied_hall(seed: Int) -> Hall {
   Hall {
     rooms,
     weather: Weather { night, day: night + rng.below(9) },
-    fuel: Fuel { price: hall.Pence.units(500 + rng.below(2500)), efficiency: 70 + rng.below(250) },
+    fuel: Fuel {
+      price: hall.Pence.units(100 * (500 + rng.below(2500))),
+      efficiency: 70 + rng.below(250),
+    },
     timer: Timer {
       capacity: 2 + rng.below(19),
       step: Step.all[rng.below(5)],

@@ -25,8 +25,9 @@ pub spec fn follows_from(outlook: Outlook, hall: Hall, heating: Heating) -> Bool
 
   // The bill is for every room's heat and for what the boiler wastes, to the nearest penny.
   fuel_kwh = outlook.forecasts.sum(week => week.heat_kwh) * 100.0 / F64(hall.fuel.efficiency)
+  hundredths = F64(hall.fuel.price.units) / 100.0
   is_billed = identical(outlook.fuel_kwh, fuel_kwh)
-    and (fuel_kwh * F64(hall.fuel.price.units) / 100.0).round().to_int() == outlook.pence
+    and (fuel_kwh * hundredths / 100.0).round().to_int() == outlook.pence
 
   outlook.heating == heating
     and has_forecasts
@@ -50,7 +51,9 @@ pub fn outlook_of(hall: Hall, heating: Heating, take forecasts: List<Forecast>) 
 }
 
 fn cost(fuel_kwh: F64, fuel: Fuel) -> Int {
-  (fuel_kwh * F64(fuel.price.units) / 100.0).round().to_int() else panic("the bill isn't a number")
+  // In hundredths of a penny, a price with two decimals is exact.
+  hundredths = F64(fuel.price.units) / 100.0
+  (fuel_kwh * hundredths / 100.0).round().to_int() else panic("the bill isn't a number")
 }
 
 pub fn Outlook.is_cold(self, place: Place) -> Bool { @cold.any(entry => entry.place == place) }

@@ -1,7 +1,8 @@
 // The rooms, what the page has learned about each from its warm-ups, and the price of fuel.
+import browser
 import icons { Icon }
 import unicode
-import ../rules/hall { Room, most_rooms }
+import ../rules/hall { Room, most_rooms, price_text, read_price }
 import ../rules/heat { degrees_text }
 import ../rules/warm_ups { worst_miss }
 import ../rules/week { length_text }
@@ -108,7 +109,26 @@ fn trust(room: Room) -> Text {
   "The forecast matches these to within {(max((miss * 10.0).ceil(), 1.0) / 10.0).to_fixed(1)}°."
 }
 
+// In some languages, a phone's keypad has a decimal comma and no point.
+fn with_point(number: Str) -> Text {
+  style = NumberFormat(navigator.language) catch _ { return number }
+  if style.format(0.5).has(',') { number.replace(",", ".") } else { number }
+}
+
 view FuelFields() {
+  // A refusal shows for as long as the hall has this version.
+  var refused_at: Int? = none
+
+  fn set_price(typed: Str) {
+    price = read_price(with_point(unicode.trim(typed))) else {
+      @refused_at = saved.version
+      return
+    }
+
+    @refused_at = none
+    saved.change(it => it.fuel.price = price)
+  }
+
   fuel = saved.hall.fuel
 
   <section class="fuel padded">
@@ -116,11 +136,7 @@ view FuelFields() {
     <div class="pair">
       <label>
         "Price (pence a kWh)"
-        <input
-          inputmode="decimal"
-          value={fuel.price}
-          on.change={saved.change(it => it.fuel.price = value)}
-        />
+        <input inputmode="decimal" value={price_text(fuel.price)} on.change={set_price(value)}/>
       </label>
       <label>
         "Boiler efficiency (%)"
@@ -130,6 +146,13 @@ view FuelFields() {
           on.change={saved.change(it => it.fuel.efficiency = value)}
         />
       </label>
+    </div>
+    <div class="refusal">
+      if @refused_at == saved.version {
+        <p class="danger" role="alert">
+          "That wasn't saved. Give from 0 to 200 pence, with up to four decimals."
+        </p>
+      }
     </div>
   </section>
 }

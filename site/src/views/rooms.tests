@@ -165,7 +165,9 @@ test "any allowed price is kept, and is billed to the nearest penny" (units: Ten
 
 test "a price is taken just if it's from 0 to 200, with up to four decimals" {
   tab = open_rooms()
-  for (text, shown) in [("0", "0.00"), ("0.0001", "0.0001"), (" .5 ", "0.50"), ("200", "200.00")] {
+  for (text, shown) in [
+    ("0.0000", "0.00"), ("0.0001", "0.0001"), (" .5 ", "0.50"), ("200", "200.00"),
+  ] {
     give_price(tab, text)
     expect tab.value(price) == shown and not is_refused(tab)
   }
@@ -189,10 +191,11 @@ test "a price can have the decimal comma of a browser's language" {
 }
 
 test "a hall that was saved with two decimals opens with the same price and cost" {
+  fuel = `"fuel":{"stet_version":2,"price":10.0000,`
   saved_text = json.encode(simple_hall())
-  (start, some(rest)) = saved_text.cut_text(`"price":`) else panic("a hall has a price")
+  expect saved_text.contains(fuel)
   tab = open_blank_tab()
-  tab.store(:local, "village-hall", "{start}\"price\":6.29,{rest.cut(',').1 else ""}")
+  tab.store(:local, "village-hall", saved_text.replace(fuel, `"fuel":{"price":6.29,`))
   tab.visit("/")
   go_to(tab, "Rooms")
   expect tab.value(price) == "6.29" and shown_cost(tab) == "£2.26"
