@@ -162,5 +162,5 @@ test "after any room is removed, a held key changes nothing more, and Tab goes o
   hold(tab, "enter")
   expect tab.count(css(".room")) == 1 and tab.count(css("dialog")) == 0
   tab.press("tab")
-  expect tab.count(css(".rooms :focus")) == 1
+  expect tab.count(css(".room :focus")) == 1
 }
