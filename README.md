@@ -105,7 +105,7 @@ It pauses the playhead, and asks which of the other six days to copy the shown d
 - A finger or a pen that sets off more up or down than sideways scrolls the page, wherever it starts. It changes nothing in the hall, selects no clip, and leaves undo and redo as they were. So a tap on the weather's slider only counts once it's lifted.
 - A press on the clips' track that stays within 4px of where it began, or 10px for a finger, does just what a still one does. Once it goes further it's a drag, measured from where it began, and can come back to make a change of five minutes.
 - If the shown clips change under the focus, as by an undo, a cut, another tab or playing past midnight, the focus goes to their track. The keys then act on no clip until one is chosen again.
-- After a booking or a warm-up is deleted, the focus stays in its list, but on no button. Tab goes on from there.
+- After a booking, a warm-up or a room is deleted, the focus stays in its list, but on no button. Tab goes on from there.
 - If an undo or another tab changes a list, the focus stays with its own booking or warm-up, or else is on none.
 
 ## Other rules and limits

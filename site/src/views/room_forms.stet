@@ -8,7 +8,7 @@ import ./form_dialog { FormDialog }
 const blank = Room { name: "", radiators: 4.0, thermostat: 20.0, walls: :brick }
 
 // Edits the room at this position, or adds one if that's none.
-pub view RoomForm(at: Size?, on.close) {
+pub view RoomForm(at: Size?, on.close, on.remove) {
   live original: Room = if at is some(index) {
     saved.hall.rooms.get(index) else blank
   } else {
@@ -69,6 +69,7 @@ pub view RoomForm(at: Size?, on.close) {
         on.click={
           saved.change(it => it.rooms.remove(index))
           on.close()
+          on.remove()
         }
       >
         "Remove this room and its {@original.bookings.size.with_noun("booking", "bookings")}"

@@ -34,7 +34,7 @@ pub view Rooms() {
     match @form {
       :closed => {}
       :new_room => <RoomForm at={none} on.close={@form = :closed}/>
-      :room(at) => <RoomForm at={at} on.close={@form = :closed}/>
+      :room(at) => <RoomForm at={at} on.close={@form = :closed} on.remove={Window.focus("room-{min(at, saved.hall.rooms.size - 1)}")}/>
       :warm_up(at) => <WarmUpForm at={at} on.close={@form = :closed}/>
     }
   </div>
@@ -42,7 +42,7 @@ pub view Rooms() {
 
 view RoomCard(at: Size, room: Room, on.open: Form) {
   <section class="room padded" aria-label={room.name}>
-    <div class="facts" tabindex="-1">
+    <div class="facts" id="room-{at}" tabindex="-1">
       <div>
         <h3>{room.name}</h3>
         <p class="muted">
