@@ -48,6 +48,7 @@ These are only tested.
 - No tab saves over a change that it has missed. It refuses its own change, says so, and shows the newer hall.
 - A form stays open until it's saved or canceled, unless another tab changes the rooms themselves, or changes or moves the booking that it's editing.
 - The keyboard can trim any clip, and the focus stays with a clip that's moved or a booking that's saved, which is brought into view however long the list is.
+- Scrolling or selecting a clip never changes the hall, undo or redo, and a key only moves or deletes what was chosen. Touch is tested as Chromium emulates it, and hasn't been tried on a real phone or with a pen.
 - A saved hall is checked as it's read, and one that breaks a limit is reported and not used.
 - All that the page draws and does, including the costs of other sizes of timer. One test sets a timer from the card's words alone, and checks the clips, the hours, the nights, the cost and the cold bookings against that.
 
@@ -102,7 +103,7 @@ It pauses the playhead, and asks which of the other six days to copy the shown d
 
 ## Pointers and keys
 
-- A finger or a pen that sets off more up or down than sideways scrolls the page, wherever it starts. It changes nothing in the hall, selects no clip, and leaves undo and redo as they were. So a tap on the weather's slider only counts once it's lifted.
+- A finger or a pen that sets off at least as much up or down as sideways is for scrolling the page, wherever it starts. It changes nothing in the hall, selects no clip, and leaves undo and redo as they were. So a tap on the weather's slider only counts once it's lifted.
 - A press on the clips' track that stays within 4px of where it began, or 10px for a finger, does just what a still one does. Once it goes further it's a drag, measured from where it began, and can come back to make a change of five minutes.
 - If the shown clips change under the focus, as by an undo, a cut, another tab or playing past midnight, the focus goes to their track. The keys then act on no clip until one is chosen again.
 - After a booking, a warm-up or a room is deleted, the focus stays in its list, but on no button. Tab goes on from there.
@@ -113,12 +114,14 @@ It pauses the playhead, and asks which of the other six days to copy the shown d
 - One timer runs every room, and each room has its own thermostat.
 - Days in a row don't run on from Sunday to Monday. A timer with weekdays and a weekend can also treat all seven days alike.
 - A cold booking's minutes are five for each reading that's too low, up to the booking's length.
-- The proposal has the fewest minutes of heating, which may not be quite the lowest cost. It never drops a clip to save money. That's for the caretaker, or for **Cut the waste.**
+- The proposal has the fewest minutes of heating, and **that card can cost much more than another that the timer could hold.** A quarter more has been seen, so a timer with more switch times can get a dearer card. It never drops a clip to save money. That's for the caretaker, or for **Cut the waste.**
 - **Warm it up** can regroup the days, and so take away extra heat that another booking relied on. That booking is then listed as cold.
 - The caretaker keeps 0, ½, 1 or 2 degrees in hand. Changing that leaves his own clips alone, and the cold list still goes by what each booking wants. A new hall, or one that was saved before there was a choice, has ½ in hand and no locks.
 - The drafted clips and **Warm it up** keep each booking above what it wants by the degrees in hand, or at its thermostat if that's lower. Heating starts at most 12 hours ahead, and takes all 12 if even that falls short.
 - Clips are drafted in the order of the week, and never shortened afterward. So a booking can start well above what it wants, from the heat for another room or the warmth that Sunday leaves for Monday, which is for **Cut the waste** to trim.
-- Fuel costs from 0 to 200 pence a kWh, with up to four decimals. Any other price is refused, in words that last until the next change.
+- Fuel costs from 0 to 200 pence a kWh, with up to four decimals. Any other price is refused, in words that last until the next change. A decimal comma is taken if the browser's language has one.
+- **Ticking more days while editing a booking adds bookings,** one for each day. Any that those days already have stay as they are, and are still heated.
+- **Only the Rooms screen warns when the forecast misses a warm-up.** The card and the cold list don't, and may still say that every booking is warm.
 - Times are in multiples of five minutes. Clips and bookings are entered day by day, and may end at 24:00. One that runs past midnight is entered as two.
 - The week repeats, with the same weather every day. Temperatures are rounded down to a tenth of a degree.
 - A room is two temperatures, its air and its walls. The warm-ups set how fast the radiators heat the air and how fast the walls take that heat. Draughts and the walls' mass are typical values. Sun, body heat, and heat that passes between rooms are left out.
