@@ -34,7 +34,11 @@ pub view Rooms() {
     match @form {
       :closed => {}
       :new_room => <RoomForm at={none} on.close={@form = :closed}/>
-      :room(at) => <RoomForm at={at} on.close={@form = :closed} on.remove={Window.focus("room-{min(at, saved.hall.rooms.size - 1)}")}/>
+      :room(at) => <RoomForm
+        at={at}
+        on.close={@form = :closed}
+        on.remove={Window.focus("room-{min(at, saved.hall.rooms.size - 1)}")}
+      />
       :warm_up(at) => <WarmUpForm at={at} on.close={@form = :closed}/>
     }
   </div>
