@@ -119,7 +119,7 @@ It pauses the playhead, and asks which of the other six days to copy the shown d
 - The caretaker keeps 0, ½, 1 or 2 degrees in hand. Changing that leaves his own clips alone, and the cold list still goes by what each booking wants. A new hall, or one that was saved before there was a choice, has ½ in hand and no locks.
 - The drafted clips and **Warm it up** keep each booking above what it wants by the degrees in hand, or at its thermostat if that's lower. Heating starts at most 12 hours ahead, and takes all 12 if even that falls short.
 - Clips are drafted in the order of the week, and never shortened afterward. So a booking can start well above what it wants, from the heat for another room or the warmth that Sunday leaves for Monday, which is for **Cut the waste** to trim.
-- Fuel costs from 0 to 200 pence a kWh, with up to four decimals. Any other price is refused, in words that last until the next change. A decimal comma is taken if the browser's language has one.
+- Fuel costs from 0 to 200 pence a kWh, with up to four decimals. Any other price is refused, in words that last until the hall next changes, an allowed price is given, or Rooms is left. A decimal comma is taken if the browser's language has one.
 - **Ticking more days while editing a booking adds bookings,** one for each day. Any that those days already have stay as they are, and are still heated.
 - **Only the Rooms screen warns when the forecast misses a warm-up.** The card and the cold list don't, and may still say that every booking is warm.
 - Times are in multiples of five minutes. Clips and bookings are entered day by day, and may end at 24:00. One that runs past midnight is entered as two.
