@@ -21,6 +21,16 @@ pub fn heating_of(clips: [(Day, Span)]) -> Heating {
   heating
 }
 
+// Reads clips such as `[(:monday, "09:00-11:30")]`.
+pub fn read_clips(clips: [(Day, Str)]) -> Heating {
+  heating_of(clips.map(((day, text)) => (day, span(text))))
+}
+
+pub fn read_day(day: Day, clips: [Str]) -> Heating { read_clips(clips.map(text => (day, text))) }
+
+// Heat that runs past midnight is entered as two clips.
+pub const dance: List<(Day, Str)> = [(:saturday, "19:00-00:00"), (:sunday, "00:00-01:00")]
+
 pub fn on(hour: Int) -> Switch { Switch { minute: 60 * hour, is_on: true } }
 
 pub fn off(hour: Int) -> Switch { Switch { minute: 60 * hour, is_on: false } }

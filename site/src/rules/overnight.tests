@@ -1,8 +1,6 @@
-import ./helpers { heating_of, span }
+import ./helpers { read_clips }
 
-fn notes_for(spans: [(Day, Str)]) -> List<Text> {
-  overnight_notes(heating_of(spans.map(((day, text)) => (day, span(text)))))
-}
+fn notes_for(spans: [(Day, Str)]) -> List<Text> { overnight_notes(read_clips(spans)) }
 
 test "heat that stops short of midnight, or only starts at it, needs no note" {
   expect notes_for([(:monday, "19:00-23:55"), (:tuesday, "00:00-01:00")]) == []

@@ -1,16 +1,13 @@
 import ./grouping { Blocks }
-import ./helpers { heating_of, span }
+import ./helpers { dance, read_clips }
 import ./switches { lines }
 import ./timer { Capacity }
 
 // The steps are an hour.
 fn found(clips: [(Day, Str)], capacity: Capacity, blocks: Blocks) -> List<Text> {
-  heating = heating_of(clips.map(((day, text)) => (day, span(text))))
-  groups = search(heating, Timer { capacity, step: :hour, blocks }) else return []
+  groups = search(read_clips(clips), Timer { capacity, step: :hour, blocks }) else return []
   groups.map(group => "{grouping.label(group.days)}: {lines(group.switches).join("; ")}")
 }
-
-const dance: List<(Day, Str)> = [(:saturday, "19:00-00:00"), (:sunday, "00:00-01:00")]
 
 test "heat through midnight takes one on and one off" {
   expect found(dance, 2, :any_days) == ["Mon–Fri, Sun: Off 01:00", "Sat: On 19:00"]

@@ -1,6 +1,6 @@
 import random
 import ./grouping { Blocks }
-import ./helpers { heating_of, span }
+import ./helpers { heating_of, read_day, span }
 import ./switches { lines }
 import ./timer { Capacity, most_switch_times }
 import ./week { day_minutes }
@@ -48,7 +48,7 @@ test "days share their times when that's cheaper than heating through a gap" {
 
 test "the shortest gap is the one to heat through, even by five minutes" {
   middle = each("09:25-10:00", "09:30-10:05")
-  clips = heating_of(["08:00-09:00", middle, "10:30-11:00"].map(clip => (Day.monday, span(clip))))
+  clips = read_day(:monday, ["08:00-09:00", middle, "10:30-11:00"])
   expect settings(clips, 4, step: :five)[0]
     == if middle == "09:25-10:00" {
       "Mon: On 08:00, off 10:00; On 10:30, off 11:00"

@@ -3,15 +3,14 @@ import json
 import test_tabs { BrowserTab, css, wait }
 import ../pages { open_hall, selected_clips, shown_clips, simple_hall, track_x }
 import ../rules/hall { Hall }
-import ../rules/helpers { heating_of, span }
+import ../rules/helpers { read_day }
 import ../rules/week { Day }
 
 with test_tabs
 
 fn hall_of(monday: [Str]) -> Hall {
-  clips = monday.map(text => (Day.monday, span(text)))
-  tuesday = ["02:00-03:00", "14:00-15:00"].map(text => (Day.tuesday, span(text)))
-  Hall { ..simple_hall(), clips: heating_of(clips + tuesday) }
+  tuesday = read_day(:tuesday, ["02:00-03:00", "14:00-15:00"])
+  Hall { ..simple_hall(), clips: read_day(:monday, monday).plus(tuesday) }
 }
 
 const usual: List<Str> = ["08:00-11:00", "14:00-15:00", "19:00-21:00"]

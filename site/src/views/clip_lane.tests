@@ -1,7 +1,7 @@
 import test_tabs { BrowserTab, css, open_tab, role, wait }
 import ../pages { open_hall, simple_hall }
 import ../rules/hall { Hall }
-import ../rules/helpers { heating_of, span }
+import ../rules/helpers { heating_of, read_day, span }
 
 with test_tabs
 
@@ -141,7 +141,7 @@ test "leaving the timeline in the middle of a drag leaves the saved clips in for
 
 fn open_three_clips() -> BrowserTab {
   spans = ["09:00-11:00", "11:10-13:00", "18:00-20:00"]
-  open_hall(Hall { ..simple_hall(), clips: heating_of(spans.map(text => (:monday, span(text)))) })
+  open_hall(Hall { ..simple_hall(), clips: read_day(:monday, spans) })
 }
 
 // Goes back through the page with the keyboard, and presses the control that has this name.

@@ -2,8 +2,7 @@ import json
 import test_tabs { BrowserTab, css, open_tab, role, wait }
 import ../pages { clips_on, open_hall }
 import ../rules/hall { Booking, Hall }
-import ../rules/helpers { heating_of, party_hall, span }
-import ../rules/schedule { Heating }
+import ../rules/helpers { party_hall, read_clips, span }
 
 with test_tabs
 
@@ -17,12 +16,8 @@ fn preschool() -> Hall {
   hall
 }
 
-fn heating(clips: [(Day, Str)]) -> Heating {
-  heating_of(clips.map(((day, text)) => (day, span(text))))
-}
-
 fn open_with(clips: [(Day, Str)], locked: [(Day, Str)] = []) -> BrowserTab {
-  open_hall(Hall { ..preschool(), clips: heating(clips), locked: heating(locked) })
+  open_hall(Hall { ..preschool(), clips: read_clips(clips), locked: read_clips(locked) })
 }
 
 fn tick(tab: BrowserTab, from: Str, days: [Str]) {
@@ -194,7 +189,7 @@ test "a ticked day keeps its locked clips, and the page says so" {
 }
 
 test "a day with only a locked clip isn't cleared, and the clips still follow the bookings" {
-  tab = open_hall(Hall { ..preschool(), locked: heating([(:sunday, "03:00-04:00")]) })
+  tab = open_hall(Hall { ..preschool(), locked: read_clips([(:sunday, "03:00-04:00")]) })
   copy_to(tab, "Fri", ["Sat", "Sun"])
   expect status(tab)
     == "Copying Friday to Sat, Sun changes nothing. The locked clips on Sun were kept."
@@ -252,7 +247,7 @@ test "a copy goes by the clips and locks that another tab has changed while it w
 test "a copy that a missed change stopped keeps its ticks, and can be made again" {
   tab = open_with([(:monday, "05:00-12:00")])
   tick(tab, "Mon", ["Tue"])
-  newer = Hall { ..preschool(), clips: heating([(:monday, "06:00-12:00")]) }
+  newer = Hall { ..preschool(), clips: read_clips([(:monday, "06:00-12:00")]) }
   tab.store(:local, "village-hall", json.encode(newer), is_heard: false)
   tab.click("Copy")
   expect tab.has_text(css("dialog .alert"), "so your last change wasn't made") and status(tab) == ""

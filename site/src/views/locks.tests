@@ -1,12 +1,10 @@
 import test_tabs { BrowserTab, css, open_tab, wait }
 import ../pages { clips_on, open_hall }
 import ../rules/hall { Hall }
-import ../rules/helpers { heating_of, party_hall, span }
+import ../rules/helpers { party_hall, read_day }
 import ../rules/schedule { Heating }
 
 with test_tabs
-
-fn saturday(spans: [Str]) -> Heating { heating_of(spans.map(text => (:saturday, span(text)))) }
 
 fn open_saturday(hall: Hall) -> BrowserTab {
   tab = open_hall(hall)
@@ -15,7 +13,11 @@ fn open_saturday(hall: Hall) -> BrowserTab {
 }
 
 fn open_with_lock(locked: Str, unlocked: [Str]) -> BrowserTab {
-  open_saturday(Hall { ..party_hall(), clips: saturday(unlocked), locked: saturday([locked]) })
+  open_saturday(Hall {
+    ..party_hall(),
+    clips: read_day(:saturday, unlocked),
+    locked: read_day(:saturday, [locked]),
+  })
 }
 
 fn card(tab: BrowserTab) -> List<Text> { tab.texts(css(".settings :is(dt, dd), .figure strong")) }
@@ -57,7 +59,7 @@ test "the keyboard locks and unlocks a clip, and each is a step to undo" {
 }
 
 test "no drag, key or button changes a locked clip, or stops the others following" {
-  tab = open_saturday(Hall { ..party_hall(), locked: saturday(["06:00-09:00"]) })
+  tab = open_saturday(Hall { ..party_hall(), locked: read_day(:saturday, ["06:00-09:00"]) })
   for from in [6.1, 7.5, 8.9] { drag(tab, from, 2.0) }
   for key in ["left", "right", "delete", "backspace"] {
     tab.press_in("Clip 06:00–09:00, locked", key)
@@ -118,7 +120,7 @@ test "the drafted clips go around a locked one, and are joined to it when it's u
 }
 
 test "a clip that another tab locks in the middle of a drag stays where it was" {
-  tab = open_saturday(Hall { ..party_hall(), clips: saturday(["06:00-09:00"]) })
+  tab = open_saturday(Hall { ..party_hall(), clips: read_day(:saturday, ["06:00-09:00"]) })
   other = open_tab("/")
   _ = clips_on(other, "Sat")
   other.press_in("Clip 06:00–09:00", "enter")

@@ -4,7 +4,7 @@ import ../pages { go_to, open_hall }
 import ../rules/example
 import ../rules/grouping { Blocks }
 import ../rules/hall { Booking, Hall, Room }
-import ../rules/helpers { heating_of, span }
+import ../rules/helpers { dance, read_clips, span }
 import ../rules/timer { Capacity, Timer }
 import ../rules/week { Day }
 
@@ -19,7 +19,7 @@ fn open_case(clips: [(Day, Str)], capacity: Capacity, blocks: Blocks) -> Browser
       Room { name: "Hall", radiators: 20.0, thermostat: 20.0, walls: :brick, bookings: [service] },
     ],
     timer: Timer { capacity, step: :hour, blocks },
-    clips: heating_of(clips.map(((day, text)) => (day, span(text)))),
+    clips: read_clips(clips),
   })
 }
 
@@ -32,8 +32,6 @@ fn expect_settings(tab: BrowserTab, hours: Int, words: [Str]) {
   expect tab.has_text(css(".cost"), if hours == 0 { "On for 0 min," } else { "On for {hours} h," })
   go_to(tab, "Timeline")
 }
-
-const dance: List<(Day, Str)> = [(:saturday, "19:00-00:00"), (:sunday, "00:00-01:00")]
 
 test "a dance is heated for 6 hours, which leaves Sunday morning cold" {
   tab = open_case(dance, 2, :any_days)

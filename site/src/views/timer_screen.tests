@@ -2,7 +2,7 @@ import test_tabs { BrowserTab, css }
 import ../pages { go_to, open_hall, simple_hall }
 import ../rules/draft { draft }
 import ../rules/hall { Hall, Weather }
-import ../rules/helpers { days_of, heating_of, run_timer, span, varied_hall }
+import ../rules/helpers { dance, days_of, heating_of, read_clips, run_timer, span, varied_hall }
 import ../rules/outlook { look_ahead, pounds_text }
 import ../rules/schedule { Heating }
 import ../rules/week { Day, length_text }
@@ -48,8 +48,7 @@ test "the card follows each of the timer's limits" {
 }
 
 test "a dance that runs past midnight takes one on and one off" {
-  clips = heating_of([(:saturday, span("19:00-00:00")), (:sunday, span("00:00-01:00"))])
-  var hall = Hall { ..simple_hall(), clips }
+  var hall = Hall { ..simple_hall(), clips: read_clips(dance) }
   hall.timer.capacity = 2
   tab = open_hall(hall)
   go_to(tab, "Timer")
@@ -75,8 +74,7 @@ test "each size of timer is costed, and can be chosen" {
 
 test "an odd size of timer has a cost of its own" {
   // At £1.80 an hour, two switch times heat a dance for 29 hours, and three for 11.
-  clips = heating_of([(:saturday, span("19:00-00:00")), (:sunday, span("00:00-01:00"))])
-  var hall = Hall { ..simple_hall(), clips }
+  var hall = Hall { ..simple_hall(), clips: read_clips(dance) }
   (hall.timer.capacity, hall.timer.blocks) = (2, :five_and_two)
   hall.weather = Weather { night: -10, day: -10 }
   tab = open_hall(hall)
@@ -115,8 +113,7 @@ test "the printed card says when the heat stays on overnight" {
 }
 
 test "a dial draws the heat that only some of its days get apart from the rest" {
-  clips = heating_of([(:saturday, span("19:00-00:00")), (:sunday, span("00:00-01:00"))])
-  tab = open_hall(Hall { ..simple_hall(), clips })
+  tab = open_hall(Hall { ..simple_hall(), clips: read_clips(dance) })
   go_to(tab, "Timer")
   expect tab.count(css(".set")) == 1 and tab.count(css(".sometimes")) == 1
   expect tab.attribute(css(".dial:first-child .sometimes"), "stroke-dasharray") == "60 1440"
