@@ -1,6 +1,6 @@
 import json
 import test_tabs { css, open_blank_tab, open_tab }
-import ./pages { go_to, open_hall, simple_hall }
+import ./pages { go_to, open_hall, settings_and_cost, simple_hall }
 
 with test_tabs
 
@@ -16,8 +16,7 @@ test "an empty hall starts at its rooms, needs no heat, and can be undone" {
   tab.click("Start your own")
   tab.click("Start an empty hall")
   expect tab.is_visible("Rooms and warm-ups") and tab.is_visible("No bookings yet")
-  expect tab.texts(css(".settings :is(dt, dd), .figure strong"))
-    == ["Every day", "Nothing to set", "£0.00"]
+  expect settings_and_cost(tab) == "Every day / Nothing to set / £0.00"
   go_to(tab, "Timer")
   expect tab.texts(css("figcaption > *")) == ["Every day", "Nothing to set"]
   go_to(tab, "Timeline")

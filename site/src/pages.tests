@@ -44,9 +44,11 @@ pub fn hall_with_stage() -> Hall {
 
 pub fn go_to(tab: BrowserTab, screen: Str) { tab.click(role(:tab, screen)) }
 
+pub fn show_day(tab: BrowserTab, day: Str) { tab.click(css("[role=tab]", text: day)) }
+
 // Shows a day on the timeline, and reads its clips.
 pub fn clips_on(tab: BrowserTab, day: Str) -> List<Text> {
-  tab.click(css("[role=tab]", text: day))
+  show_day(tab, day)
   shown_clips(tab)
 }
 
@@ -67,6 +69,15 @@ pub fn track_x(tab: BrowserTab, hour: F64) -> F64 {
 }
 
 pub fn shown_cost(tab: BrowserTab) -> Text { tab.texts(css(".figure strong")).join("") }
+
+// The settings beside the timeline, as in "Mon / On 09:00, off 11:00 / Tue–Sun / Nothing to set".
+pub fn shown_settings(tab: BrowserTab) -> Text {
+  tab.texts(css(".settings :is(dt, dd)")).join(" / ")
+}
+
+pub fn settings_and_cost(tab: BrowserTab) -> Text { "{shown_settings(tab)} / {shown_cost(tab)}" }
+
+pub fn booking_names(tab: BrowserTab) -> List<Text> { tab.texts(css("tbody td:first-child")) }
 
 pub fn click_beside_dialog(tab: BrowserTab) {
   tab.point_at(role(:dialog), -50.0, 5.0)

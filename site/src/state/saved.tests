@@ -1,6 +1,6 @@
 import json
 import test_tabs { BrowserTab, css }
-import ../pages { go_to, open_hall, simple_hall }
+import ../pages { booking_names, go_to, open_hall, simple_hall }
 import ../rules/hall { Booking }
 import ../rules/helpers { span }
 
@@ -21,7 +21,7 @@ test "a tab that has missed a new booking doesn't wipe it out" {
   tab.type("Day temperature", "5")
   tab.reload()
   go_to(tab, "Bookings")
-  expect tab.texts(css("tbody td:first-child")) == ["Toddlers", "Choir"]
+  expect booking_names(tab) == ["Toddlers", "Choir"]
 }
 
 test "no control saves over a change that its tab has missed" {
@@ -72,7 +72,7 @@ test "a form that a missed change stopped keeps what's in it, and can be saved a
   tab.click("Save")
   expect tab.has_text(css("dialog .alert"), "so your last change wasn't made")
   tab.click("Save")
-  expect tab.texts(css("tbody td:first-child")) == ["Toddlers", "Choir", "Dance"]
+  expect booking_names(tab) == ["Toddlers", "Choir", "Dance"]
 }
 
 test "changes build on each other while storage is full, and are all saved once it has room" {

@@ -1,5 +1,5 @@
 import test_tabs { BrowserTab, css, open_tab, role, wait }
-import ../pages { click_beside_dialog, go_to, open_hall, simple_hall }
+import ../pages { click_beside_dialog, go_to, open_hall, shown_settings, simple_hall }
 import ../rules/example
 import ../rules/hall { Hall }
 
@@ -42,8 +42,7 @@ test "clips that follow the bookings move with one that's edited" {
   tab.type("Until", "12:00")
   tab.click("Save")
   expect cells(tab) == ["Toddlers", "Thu 10:00–12:00", "Main hall", "9°", "9.6°", "Warm"]
-  expect tab.texts(css(".settings :is(dt, dd)"))
-    == ["Mon–Wed, Fri–Sun", "Nothing to set", "Thu", "On 08:00, off 12:00"]
+  expect shown_settings(tab) == "Mon–Wed, Fri–Sun / Nothing to set / Thu / On 08:00, off 12:00"
 }
 
 test "a booking can move to another room" {

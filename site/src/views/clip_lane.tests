@@ -1,16 +1,9 @@
 import test_tabs { BrowserTab, css, open_tab, role, wait }
-import ../pages { open_hall, simple_hall }
+import ../pages { open_hall, shown_clips, shown_cost, simple_hall }
 import ../rules/hall { Hall }
 import ../rules/helpers { heating_of, read_day, span }
 
 with test_tabs
-
-fn clips(tab: BrowserTab) -> List<Text> {
-  List.filled_by(tab.count(css(".clip")), at => {
-    label = tab.attribute(css(".clip:nth-of-type({at + 1}) button"), "aria-label") else "new"
-    label.replace("Clip ", "")
-  })
-}
 
 fn point_at_hour(tab: BrowserTab, hour: F64) {
   tab.point_at(css(".clip-lane"), tab.bounding_box(css(".clip-lane")).width * hour / 24.0, 20.0)
@@ -30,13 +23,13 @@ fn drag(tab: BrowserTab, from: F64, to: F64) {
 test "a clip is trimmed by its ends, and moved by its middle" {
   tab = open_hall(simple_hall())
   drag(tab, 9.0, 7.5)
-  expect clips(tab) == ["07:30–11:00"]
+  expect shown_clips(tab) == ["07:30–11:00"]
   drag(tab, 11.0, 12.0)
-  expect clips(tab) == ["07:30–12:00"]
+  expect shown_clips(tab) == ["07:30–12:00"]
   drag(tab, 10.0, 23.0)
-  expect clips(tab) == ["19:30–24:00"]
+  expect shown_clips(tab) == ["19:30–24:00"]
   tab.reload()
-  expect clips(tab) == ["19:30–24:00"]
+  expect shown_clips(tab) == ["19:30–24:00"]
 }
 
 test "the temperatures follow a drag, which is undone as one step" {
@@ -48,19 +41,20 @@ test "the temperatures follow a drag, which is undone as one step" {
   expect tab.texts(css(".nudger output")) == ["08:00", "11:00"]
   tab.pointer_up()
   tab.click("Undo")
-  expect clips(tab) == ["09:00–11:00"] and tab.is_disabled("Undo")
+  expect shown_clips(tab) == ["09:00–11:00"] and tab.is_disabled("Undo")
   tab.press("ctrl+shift+z")
-  expect clips(tab) == ["08:00–11:00"]
+  expect shown_clips(tab) == ["08:00–11:00"]
 }
 
 test "dragging on the empty track draws a clip, and clips that meet are joined" {
   tab = open_hall(simple_hall())
   drag(tab, 16.0, 16.0)
-  expect clips(tab) == ["09:00–11:00"] and tab.is_disabled("Undo")
+  expect shown_clips(tab) == ["09:00–11:00"] and tab.is_disabled("Undo")
   drag(tab, 16.0, 14.0)
-  expect clips(tab) == ["09:00–11:00", "14:00–16:00"]
+  expect shown_clips(tab) == ["09:00–11:00", "14:00–16:00"]
   drag(tab, 14.0, 10.0)
-  expect clips(tab) == ["09:00–16:00"] and tab.texts(css(".nudger output")) == ["09:00", "16:00"]
+  expect shown_clips(tab) == ["09:00–16:00"]
+    and tab.texts(css(".nudger output")) == ["09:00", "16:00"]
 }
 
 test "a drag that's interrupted changes nothing" {
@@ -69,13 +63,13 @@ test "a drag that's interrupted changes nothing" {
   tab.press("escape")
   point_at_hour(tab, 4.0)
   tab.pointer_up()
-  expect clips(tab) == ["09:00–11:00"] and tab.is_disabled("Undo")
+  expect shown_clips(tab) == ["09:00–11:00"] and tab.is_disabled("Undo")
 
   drag(tab, 9.0, 8.0)
   hold_and_move(tab, 8.0, 5.0)
   tab.press("ctrl+z")
   tab.pointer_up()
-  expect clips(tab) == ["09:00–11:00"]
+  expect shown_clips(tab) == ["09:00–11:00"]
 }
 
 test "a finger that's taken over by the browser changes nothing" {
@@ -83,9 +77,9 @@ test "a finger that's taken over by the browser changes nothing" {
   hour = tab.bounding_box(css(".clip-lane")).width / 24.0
   tab.finger_down(css(".clip-lane"), 10.0 * hour, 20.0)
   tab.finger_move(css(".clip-lane"), 13.0 * hour, 20.0)
-  expect clips(tab) == ["12:00–14:00"]
+  expect shown_clips(tab) == ["12:00–14:00"]
   tab.cancel_touch()
-  expect clips(tab) == ["09:00–11:00"]
+  expect shown_clips(tab) == ["09:00–11:00"]
 }
 
 test "clips can be added, nudged and deleted without dragging" {
@@ -95,24 +89,24 @@ test "clips can be added, nudged and deleted without dragging" {
   tab.click("On earlier")
   tab.click("On earlier")
   tab.click("Off later")
-  expect clips(tab) == ["09:00–11:00", "22:50–24:00"]
+  expect shown_clips(tab) == ["09:00–11:00", "22:50–24:00"]
 
   tab.press_in("Clip 09:00–11:00", "right")
   tab.press("right")
-  expect clips(tab) == ["09:10–11:10", "22:50–24:00"]
+  expect shown_clips(tab) == ["09:10–11:10", "22:50–24:00"]
   tab.press("delete")
   tab.press("delete")
-  expect clips(tab) == ["22:50–24:00"] and not tab.is_visible("Delete clip")
+  expect shown_clips(tab) == ["22:50–24:00"] and not tab.is_visible("Delete clip")
 
   tab.click("Clip 22:50–24:00")
   tab.click("Delete clip")
-  expect clips(tab).is_empty()
+  expect shown_clips(tab).is_empty()
 }
 
 test "clips follow the bookings until one is trimmed" {
   tab = open_hall(simple_hall())
   tab.click("Clips follow the bookings")
-  expect clips(tab) == ["08:05–11:00"] and tab.count(css(".booking.cold")) == 0
+  expect shown_clips(tab) == ["08:05–11:00"] and tab.count(css(".booking.cold")) == 0
 
   // Only selecting a clip leaves it following.
   tab.click("Clip 08:05–11:00")
@@ -127,16 +121,16 @@ test "another tab's change is shown, and can't be undone from this one" {
   other = open_tab("/")
   other.press_in("Clip 09:05–11:05", "right")
   wait(1s)
-  expect clips(tab) == ["09:10–11:10"] and tab.is_disabled("Undo")
+  expect shown_clips(tab) == ["09:10–11:10"] and tab.is_disabled("Undo")
 }
 
 test "leaving the timeline in the middle of a drag leaves the saved clips in force" {
   tab = open_hall(simple_hall())
   hold_and_move(tab, 9.0, 5.0)
-  expect tab.texts(css(".figure strong")) == ["£10.80"]
+  expect shown_cost(tab) == "£10.80"
   tab.press_in(role(:tab, "Timeline"), "end")
   tab.pointer_up()
-  expect tab.is_visible("Timer card") and tab.texts(css(".figure strong")) == ["£3.60"]
+  expect tab.is_visible("Timer card") and shown_cost(tab) == "£3.60"
 }
 
 fn open_three_clips() -> BrowserTab {
@@ -158,24 +152,24 @@ test "a day's second clip can be trimmed with the keyboard" {
   tab = open_three_clips()
   tab.press_in("Clip 11:10–13:00", "enter")
   tab_back_and_press(tab, "Off later")
-  expect clips(tab) == ["09:00–11:00", "11:10–13:05", "18:00–20:00"]
+  expect shown_clips(tab) == ["09:00–11:00", "11:10–13:05", "18:00–20:00"]
 }
 
 test "each button does the same to each clip by the keyboard as by the mouse" {
   set_time_limit(120s)
   tab = open_three_clips()
-  before = clips(tab)
+  before = shown_clips(tab)
   for times in before {
     for button in ["On earlier", "On later", "Off earlier", "Off later", "Delete clip"] {
       tab.click("Clip {times}")
       tab.click(button)
-      by_mouse = clips(tab)
+      by_mouse = shown_clips(tab)
       tab.press("ctrl+z")
-      expect clips(tab) == before and before != by_mouse
+      expect shown_clips(tab) == before and before != by_mouse
 
       tab.press_in("Clip {times}", "enter")
       tab_back_and_press(tab, button)
-      expect clips(tab) == by_mouse
+      expect shown_clips(tab) == by_mouse
       tab.press("ctrl+z")
     }
   }
@@ -185,14 +179,14 @@ test "Delete removes the clip that was just dragged past another" {
   tab = open_three_clips()
   drag(tab, 10.0, 15.0)
   tab.press("delete")
-  expect clips(tab) == ["11:10–13:00", "18:00–20:00"]
+  expect shown_clips(tab) == ["11:10–13:00", "18:00–20:00"]
 }
 
 test "an arrow key goes on moving a clip that has joined the one before it" {
   tab = open_three_clips()
   tab.focus("Clip 11:10–13:00")
   for _ in 0..4 { tab.press("left") }
-  expect clips(tab) == ["08:50–12:40", "18:00–20:00"]
+  expect shown_clips(tab) == ["08:50–12:40", "18:00–20:00"]
 }
 
 test "an arrow key stays with its clip while the week is playing" {
@@ -203,7 +197,7 @@ test "an arrow key stays with its clip while the week is playing" {
   tab.press_in("Clip 09:00–11:00", "right")
   wait(1s)
   tab.press("right")
-  expect clips(tab) == ["09:10–11:10"]
+  expect shown_clips(tab) == ["09:10–11:10"]
 }
 
 test "wherever a clip is moved, trimmed or drawn, it's the one that the next key goes to" {
@@ -220,7 +214,7 @@ test "wherever a clip is moved, trimmed or drawn, it's the one that the next key
     }
   }
 
-  for times in clips(tab) {
+  for times in shown_clips(tab) {
     for key in ["left", "right"] {
       tab.focus("Clip {times}")
       for _ in 0..2 {
@@ -237,11 +231,11 @@ test "after a drag or a drawing is undone, the keys touch no other clip" {
   tab = open_tab("/")
   drag(tab, 20.0, 3.0)
   for key in ["ctrl+z", "delete"] { tab.press(key) }
-  expect clips(tab) == ["07:40–11:30", "18:25–21:30"]
+  expect shown_clips(tab) == ["07:40–11:30", "18:25–21:30"]
 
   drag(tab, 2.0, 4.0)
-  expect clips(tab) == ["02:00–04:00", "07:40–11:30", "18:25–21:30"]
+  expect shown_clips(tab) == ["02:00–04:00", "07:40–11:30", "18:25–21:30"]
   for key in ["ctrl+z", "right", "delete"] { tab.press(key) }
-  expect clips(tab) == ["07:40–11:30", "18:25–21:30"]
-  expect tab.texts(css(".figure strong")) == ["£74.47"]
+  expect shown_clips(tab) == ["07:40–11:30", "18:25–21:30"]
+  expect shown_cost(tab) == "£74.47"
 }

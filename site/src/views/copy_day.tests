@@ -1,6 +1,6 @@
 import json
 import test_tabs { BrowserTab, css, open_tab, role, wait }
-import ../pages { clips_on, open_hall }
+import ../pages { clips_on, open_hall, show_day, shown_cost, shown_settings }
 import ../rules/hall { Booking, Hall }
 import ../rules/helpers { party_hall, read_clips, span }
 
@@ -21,7 +21,7 @@ fn open_with(clips: [(Day, Str)], locked: [(Day, Str)] = []) -> BrowserTab {
 }
 
 fn tick(tab: BrowserTab, from: Str, days: [Str]) {
-  _ = clips_on(tab, from)
+  show_day(tab, from)
   tab.click("Copy day")
   for day in days { tab.click(role(:checkbox, day)) }
 }
@@ -33,10 +33,6 @@ fn copy_to(tab: BrowserTab, from: Str, days: [Str]) {
 
 fn status(tab: BrowserTab) -> Text { tab.texts(css(".copied p")).join("") }
 
-fn cost(tab: BrowserTab) -> Text { tab.texts(css(".figure strong")).join("") }
-
-fn card(tab: BrowserTab) -> Text { tab.texts(css(".settings :is(dt, dd)")).join(" / ") }
-
 // Each cold booking's day and its temperature at the start, as in "Mon 15.6".
 fn cold(tab: BrowserTab) -> List<Text> {
   tab.texts(css(".cold-list li")).map(entry => {
@@ -47,17 +43,19 @@ fn cold(tab: BrowserTab) -> List<Text> {
 
 test "a copy heats the ticked days, a second changes nothing, and one undo takes it back" {
   tab = open_with([(:monday, "05:00-12:00")])
-  expect cost(tab) == "£11.53" and cold(tab).size == 3
+  expect shown_cost(tab) == "£11.53" and cold(tab).size == 3
   copy_to(tab, "Mon", ["Tue", "Thu"])
-  expect card(tab) == "Mon, Tue, Thu / On 05:00, off 12:00 / Wed, Fri–Sun / Nothing to set"
-  expect cost(tab) == "£34.50" and cold(tab) == ["Mon 15.6"]
+  expect shown_settings(tab)
+    == "Mon, Tue, Thu / On 05:00, off 12:00 / Wed, Fri–Sun / Nothing to set"
+  expect shown_cost(tab) == "£34.50" and cold(tab) == ["Mon 15.6"]
   expect status(tab) == "Copied Monday to Tue, Thu."
   expect tab.texts(css(".moment strong")) == ["Monday 09:30"]
 
   copy_to(tab, "Mon", ["Tue", "Thu"])
-  expect status(tab) == "Copying Monday to Tue, Thu changes nothing." and cost(tab) == "£34.50"
+  expect status(tab) == "Copying Monday to Tue, Thu changes nothing."
+    and shown_cost(tab) == "£34.50"
   tab.click("Undo")
-  expect cost(tab) == "£11.53" and status(tab) == "" and tab.is_disabled("Undo")
+  expect shown_cost(tab) == "£11.53" and status(tab) == "" and tab.is_disabled("Undo")
   expect Day.all.flat_map(day => clips_on(tab, day.short)) == ["05:00–12:00"]
 }
 
@@ -68,21 +66,21 @@ test "a copy replaces the ticked days' clips, and no other day's" {
     (:tuesday, "18:00-21:00"),
     (:wednesday, "18:00-21:00"),
   ])
-  expect cost(tab) == "£28.00"
+  expect shown_cost(tab) == "£28.00"
   copy_to(tab, "Mon", ["Tue", "Thu"])
   for day in ["Mon", "Tue", "Thu"] { expect clips_on(tab, day) == ["05:00–12:00"] }
-  expect clips_on(tab, "Wed") == ["18:00–21:00"] and cost(tab) == "£39.27"
+  expect clips_on(tab, "Wed") == ["18:00–21:00"] and shown_cost(tab) == "£39.27"
 }
 
 test "a copy stops the clips following the bookings, until it's undone" {
   tab = open_hall(preschool())
   expect ["Mon", "Tue", "Thu"].flat_map(day => clips_on(tab, day))
     == ["03:55–12:00", "06:35–12:00", "04:55–12:00"]
-  expect cost(tab) == "£34.59"
+  expect shown_cost(tab) == "£34.59"
   copy_to(tab, "Tue", ["Mon"])
   expect clips_on(tab, "Mon") == ["06:35–12:00"] and clips_on(tab, "Thu") == ["04:55–12:00"]
   expect not tab.is_checked("Clips follow the bookings")
-  expect cost(tab) == "£30.06" and cold(tab) == ["Mon 14.1", "Tue 15.9"]
+  expect shown_cost(tab) == "£30.06" and cold(tab) == ["Mon 14.1", "Tue 15.9"]
   tab.click("Undo")
   expect tab.is_checked("Clips follow the bookings")
 }
@@ -98,7 +96,7 @@ fn tab_to(tab: BrowserTab, name: Str) {
 
 test "the keyboard copies a locked clip to all six other days, and the copies are locked" {
   tab = open_with([], locked: [(:sunday, "03:00-04:00")])
-  expect cost(tab) == "£1.65"
+  expect shown_cost(tab) == "£1.65"
   tab.press_in(css("[role=tab]", text: "Mon"), "end")
   for button in ["Copy day", "Tick all six", "Copy"] {
     tab_to(tab, button)
@@ -109,7 +107,7 @@ test "the keyboard copies a locked clip to all six other days, and the copies ar
   expect tab.is_focused("Copy day")
   tab.reload()
   for day in Day.all { expect clips_on(tab, day.short) == ["03:00–04:00, locked"] }
-  expect card(tab) == "Every day / On 03:00, off 04:00" and cost(tab) == "£11.53"
+  expect shown_settings(tab) == "Every day / On 03:00, off 04:00" and shown_cost(tab) == "£11.53"
 }
 
 test "copying a day with no clips clears another" {
@@ -117,15 +115,17 @@ test "copying a day with no clips clears another" {
   tick(tab, "Wed", ["Thu"])
   expect tab.has_text(role(:dialog), "Wednesday has no clips, so this clears")
   tab.click("Copy")
-  expect clips_on(tab, "Thu").is_empty() and cost(tab) == "£22.97" and cold(tab).has("Thu 4.4")
+  expect clips_on(tab, "Thu").is_empty()
+    and shown_cost(tab) == "£22.97"
+    and cold(tab).has("Thu 4.4")
 }
 
 test "heat that carries on past midnight isn't copied" {
   tab = open_with([(:friday, "22:00-00:00"), (:saturday, "00:00-02:00")])
-  expect cost(tab) == "£6.59"
+  expect shown_cost(tab) == "£6.59"
   copy_to(tab, "Fri", ["Sun"])
   expect clips_on(tab, "Sun") == ["22:00–24:00"] and clips_on(tab, "Mon").is_empty()
-  expect cost(tab) == "£9.88"
+  expect shown_cost(tab) == "£9.88"
 }
 
 test "a copy needs a day, and canceling it changes nothing" {
@@ -161,7 +161,7 @@ test "a copy can be made by touch on a phone, and nothing overlaps" {
   tab = open_with([(:wednesday, "05:00-12:00")])
   width = each(360, 461)
   tab.resize(width, 740)
-  _ = clips_on(tab, "Wed")
+  show_day(tab, "Wed")
   expect not tab.bounding_box("Copy day").overlaps(tab.bounding_box(css(".follow")))
   tab.tap("Copy day")
   wait(1s)
@@ -200,7 +200,7 @@ test "a day with only a locked clip isn't cleared, and the clips still follow th
 test "a copied lock can be unlocked, and leaves its heat" {
   tab = open_with([], locked: [(:sunday, "03:00-04:00")])
   copy_to(tab, "Sun", ["Mon"])
-  _ = clips_on(tab, "Mon")
+  show_day(tab, "Mon")
   tab.press_in("Clip 03:00–04:00, locked", "enter")
   tab.click("Unlock clip")
   expect clips_on(tab, "Mon") == ["03:00–04:00"] and clips_on(tab, "Sun") == ["03:00–04:00, locked"]
@@ -235,7 +235,7 @@ test "a copy goes by the clips and locks that another tab has changed while it w
   tick(tab, "Mon", ["Tue"])
   other = open_tab("/")
   other.press_in("Clip 05:00–12:00", "right")
-  _ = clips_on(other, "Tue")
+  show_day(other, "Tue")
   other.press_in("Clip 18:00–21:00", "enter")
   other.click("Lock clip")
   wait(1s)

@@ -1,14 +1,12 @@
 // What the keys do once a booking or a warm-up has gone from under the focus.
 import json
 import test_tabs { BrowserTab, css, open_tab, wait }
-import ../pages { go_to, hall_with_stage, open_hall }
+import ../pages { booking_names, go_to, hall_with_stage, open_hall }
 import ../rules/hall { Booking, Hall, Room }
 import ../rules/helpers { span }
 import ../rules/warm_ups { WarmUp }
 
 with test_tabs
-
-fn names(tab: BrowserTab) -> List<Text> { tab.texts(css("tbody td:first-child")) }
 
 fn hold(tab: BrowserTab, key: Str) {
   tab.key_down(key)
@@ -19,16 +17,16 @@ fn hold(tab: BrowserTab, key: Str) {
 test "after a booking is deleted, Space and Enter delete no other, even if they're held" {
   tab = open_tab("/")
   go_to(tab, "Bookings")
-  all = names(tab)
+  all = booking_names(tab)
   tab.click("Delete Yoga, Tue 18:30–20:00")
   for key in ["space", "enter"] { tab.press(key) }
-  expect names(tab) == all.filter(name => name != "Yoga") and names(tab).size == 10
+  expect booking_names(tab) == all.filter(name => name != "Yoga") and booking_names(tab).size == 10
   tab.click("Undo")
-  expect names(tab) == all
+  expect booking_names(tab) == all
 
   tab.focus("Delete Yoga, Tue 18:30–20:00")
   hold(tab, "enter")
-  expect names(tab) == all.filter(name => name != "Yoga")
+  expect booking_names(tab) == all.filter(name => name != "Yoga")
 }
 
 test "after a warm-up is deleted, Space deletes no other" {

@@ -1,5 +1,5 @@
 import test_tabs { BrowserTab, css, open_tab, wait }
-import ../pages { clips_on, open_hall }
+import ../pages { clips_on, open_hall, settings_and_cost, show_day, shown_settings }
 import ../rules/hall { Hall }
 import ../rules/helpers { party_hall, read_day }
 import ../rules/schedule { Heating }
@@ -8,7 +8,7 @@ with test_tabs
 
 fn open_saturday(hall: Hall) -> BrowserTab {
   tab = open_hall(hall)
-  _ = clips_on(tab, "Sat")
+  show_day(tab, "Sat")
   tab
 }
 
@@ -20,8 +20,6 @@ fn open_with_lock(locked: Str, unlocked: [Str]) -> BrowserTab {
   })
 }
 
-fn card(tab: BrowserTab) -> List<Text> { tab.texts(css(".settings :is(dt, dd), .figure strong")) }
-
 fn drag(tab: BrowserTab, from: F64, to: F64) {
   hour = tab.bounding_box(css(".clip-lane")).width / 24.0
   tab.point_at(css(".clip-lane"), from * hour, 20.0)
@@ -32,11 +30,11 @@ fn drag(tab: BrowserTab, from: F64, to: F64) {
 
 test "a lock shows as a padlock, is saved, and stops the clips following the bookings" {
   tab = open_saturday(party_hall())
-  before = card(tab)
+  before = settings_and_cost(tab)
   tab.click("Clip 09:50–16:00")
   expect tab.count(css(".padlock")) == 0
   tab.click("Lock clip")
-  expect card(tab) == before and not tab.is_checked("Clips follow the bookings")
+  expect settings_and_cost(tab) == before and not tab.is_checked("Clips follow the bookings")
   tab.reload()
   expect clips_on(tab, "Sat") == ["09:50–16:00, locked"] and tab.count(css(".padlock svg")) == 1
 }
@@ -84,7 +82,7 @@ test "heat that's drawn or dragged across a locked clip is parted by it" {
   // Taking away the clips beside it takes nothing from it.
   for clip in ["Clip 09:00–10:00", "Clip 04:00–06:00"] { tab.press_in(clip, "delete") }
   expect clips_on(tab, "Sat") == ["06:00–09:00, locked"]
-  expect card(tab).has("On 06:00, off 09:00")
+  expect shown_settings(tab) == "Mon–Fri, Sun / Nothing to set / Sat / On 06:00, off 09:00"
 }
 
 test "a clip that's moved into a locked one leaves it the focus, and a held key does no more" {
@@ -112,17 +110,17 @@ test "the drafted clips go around a locked one, and are joined to it when it's u
   tab = open_with_lock("13:00-15:00", [])
   tab.click("Clips follow the bookings")
   expect clips_on(tab, "Sat") == ["09:50–13:00", "13:00–15:00, locked", "15:00–16:00"]
-  before = card(tab)
+  before = settings_and_cost(tab)
   tab.click("Clip 13:00–15:00, locked")
   tab.click("Unlock clip")
-  expect clips_on(tab, "Sat") == ["09:50–16:00"] and card(tab) == before
+  expect clips_on(tab, "Sat") == ["09:50–16:00"] and settings_and_cost(tab) == before
   expect not tab.is_checked("Clips follow the bookings")
 }
 
 test "a clip that another tab locks in the middle of a drag stays where it was" {
   tab = open_saturday(Hall { ..party_hall(), clips: read_day(:saturday, ["06:00-09:00"]) })
   other = open_tab("/")
-  _ = clips_on(other, "Sat")
+  show_day(other, "Sat")
   other.press_in("Clip 06:00–09:00", "enter")
 
   hour = tab.bounding_box(css(".clip-lane")).width / 24.0
@@ -147,9 +145,9 @@ test "selecting or locking a clip never moves the track, however wide the window
   tab = open_saturday(party_hall())
   for width in [360, 461, 541, 861, 941, 1101, 1241, 1271] {
     tab.resize(width, 900)
-    _ = clips_on(tab, "Fri")
+    show_day(tab, "Fri")
     height = tab.bounding_box(css(".tools")).height
-    _ = clips_on(tab, "Sat")
+    show_day(tab, "Sat")
     tab.press_in(css(".clip button"), "enter")
     for button in ["Lock clip", "Unlock clip"] {
       tab.click(button)

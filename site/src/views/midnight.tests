@@ -1,6 +1,6 @@
 // The owner's cases of heat that runs through midnight, read back from the page.
 import test_tabs { BrowserTab, css }
-import ../pages { go_to, open_hall }
+import ../pages { go_to, open_hall, show_day, shown_cost }
 import ../rules/example
 import ../rules/grouping { Blocks }
 import ../rules/hall { Booking, Hall, Room }
@@ -40,7 +40,7 @@ test "a dance is heated for 6 hours, which leaves Sunday morning cold" {
     "Sat / On 19:00",
     "The heat stays on through Saturday night.",
   ])
-  expect tab.texts(css(".figure strong")) == ["£9.88"]
+  expect shown_cost(tab) == "£9.88"
   expect tab.texts(css(".cold-list li strong")) == ["Service"]
   expect tab.has_text(css(".cold-list"), "it starts at 7.1°")
 }
@@ -82,7 +82,7 @@ test "Monday is heated from Sunday night, and Tuesday isn't, on the same setting
   tab.type("Playhead", "180")
   expect tab.has_text(css(".moment"), "heating on")
     and tab.texts(css(".setting")) == ["00:00–12:00"]
-  tab.click(css("[role=tab]", text: "Tue"))
+  show_day(tab, "Tue")
   expect tab.has_text(css(".moment"), "heating off")
     and tab.texts(css(".setting")) == ["06:00–12:00"]
 }
@@ -96,7 +96,7 @@ test "at 24:00 the playhead shows the heat as the next day begins with it" {
   tab.click("The timer")
   tab.type("Playhead", "1440")
   expect tab.has_text(css(".moment"), "heating off")
-  tab.click(css("[role=tab]", text: "Sun"))
+  show_day(tab, "Sun")
   expect tab.has_text(css(".moment"), "Sunday 24:00") and tab.has_text(css(".moment"), "heating on")
 }
 
@@ -134,7 +134,7 @@ test "the timer can come on at the last step of a day that has no clip" {
 test "a week with no clips has nothing to set" {
   tab = open_case([], each(2, 20), each(Blocks.all))
   expect_settings(tab, 0, ["Every day / Nothing to set"])
-  expect tab.texts(css(".figure strong")) == ["£0.00"]
+  expect shown_cost(tab) == "£0.00"
 }
 
 test "a week that's full of clips has a single on" {

@@ -76,7 +76,7 @@ test "rooms can be added up to the fourth, and each adds to the cost" {
   }
 
   // That's 33 kW for two hours.
-  expect tab.texts(css(".figure strong")) == ["£6.60"] and not tab.is_visible("Add a room")
+  expect shown_cost(tab) == "£6.60" and not tab.is_visible("Add a room")
 }
 
 test "editing a room keeps its bookings, and the only room can't be removed" {
@@ -105,11 +105,11 @@ test "the cost follows the fuel, and a price that isn't one changes nothing" {
   tab.type("Price (pence a kWh)", "12.5")
   tab.type("Boiler efficiency (%)", "90")
   tab.press("enter")
-  expect tab.texts(css(".figure strong")) == ["£5.00"]
+  expect shown_cost(tab) == "£5.00"
   tab.type("Boiler efficiency (%)", "0")
   tab.type("Price (pence a kWh)", "")
   tab.press("enter")
-  expect tab.texts(css(".figure strong")) == ["£5.00"]
+  expect shown_cost(tab) == "£5.00"
 }
 
 const price = "Price (pence a kWh)"

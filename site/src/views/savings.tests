@@ -1,6 +1,6 @@
 import json
 import test_tabs { BrowserTab, becomes_true, css, open_blank_tab, open_tab, wait }
-import ../pages { clips_on, go_to, open_hall }
+import ../pages { clips_on, go_to, open_hall, settings_and_cost, show_day, shown_cost }
 import ../rules/hall { Hall }
 import ../rules/helpers { heating_of, party_hall, span }
 
@@ -49,7 +49,7 @@ test "a hall that was saved before there was a choice has half a degree in hand"
   )
   tab.visit("/")
   expect tab.value("Degrees in hand") == "half" and clips_on(tab, "Sat") == ["09:50–16:00"]
-  expect tab.texts(css(".figure strong")) == ["£10.29"]
+  expect shown_cost(tab) == "£10.29"
 }
 
 fn cut(tab: BrowserTab) {
@@ -59,20 +59,17 @@ fn cut(tab: BrowserTab) {
 
 fn status(tab: BrowserTab) -> Text { tab.texts(css(".savings [role=status]")).join("") }
 
-fn card(tab: BrowserTab) -> Text {
-  tab.texts(css(".settings :is(dt, dd), .figure strong")).join(" / ")
-}
-
 test "a cut says what it saved, a second finds nothing, and one undo takes it back" {
   tab = open_hall(party_with("06:00-20:00"))
   cut(tab)
-  expect card(tab) == "Mon–Fri, Sun / Nothing to set / Sat / On 09:45, off 16:00 / £10.29"
+  expect settings_and_cost(tab)
+    == "Mon–Fri, Sun / Nothing to set / Sat / On 09:45, off 16:00 / £10.29"
   expect status(tab) == "Saved £10.78 a week, from £21.07 to £10.29"
   expect not tab.is_checked("Clips follow the bookings") and tab.is_focused("Cut the waste")
   cut(tab)
   expect status(tab) == "Nothing to cut"
   tab.click("Undo")
-  expect clips_on(tab, "Sat") == ["06:00–20:00"] and card(tab).ends_with("£21.07")
+  expect clips_on(tab, "Sat") == ["06:00–20:00"] and settings_and_cost(tab).ends_with("£21.07")
   expect status(tab) == "" and tab.is_disabled("Undo")
 
   for (in_hand, settings) in [
@@ -81,7 +78,7 @@ test "a cut says what it saved, a second finds nothing, and one undo takes it ba
   ] {
     tab.type("Degrees in hand", in_hand)
     cut(tab)
-    expect card(tab).ends_with("Sat / On {settings}")
+    expect settings_and_cost(tab).ends_with("Sat / On {settings}")
     tab.click("Undo")
   }
 }
@@ -105,12 +102,12 @@ test "a cut leaves a locked clip, and takes away one like it that isn't" {
     clips: heating_of([(:wednesday, night), (:thursday, night), (:saturday, span("06:00-20:00"))]),
   })
 
-  _ = clips_on(tab, "Wed")
+  show_day(tab, "Wed")
   tab.click("Clip 03:00–04:00")
   tab.click("Lock clip")
   cut(tab)
   expect status(tab) == "Saved £12.36 a week, from £24.30 to £11.94"
-  expect card(tab).contains("Wed / On 03:00, off 04:00 / Sat / On 09:45, off 16:00")
+  expect settings_and_cost(tab).contains("Wed / On 03:00, off 04:00 / Sat / On 09:45, off 16:00")
   tab.reload()
   expect clips_on(tab, "Wed") == ["03:00–04:00, locked"] and clips_on(tab, "Thu").is_empty()
 }
@@ -148,7 +145,7 @@ test "the printed card has no button, and doesn't say what was saved" {
   expect shown.all(words => tab.is_visible(words))
   tab.set_printing(true)
   expect not shown.any(words => tab.is_visible(words))
-  expect tab.texts(css(".figure strong")) == ["£10.29"]
+  expect shown_cost(tab) == "£10.29"
 }
 
 test "a cut shows that it's working, and doesn't wipe out a change that's made meanwhile" {

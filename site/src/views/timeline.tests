@@ -1,5 +1,5 @@
 import test_tabs { css }
-import ../pages { hall_with_stage, open_hall, simple_hall }
+import ../pages { hall_with_stage, open_hall, show_day, simple_hall }
 import ../rules/helpers { span }
 
 with test_tabs
@@ -22,7 +22,7 @@ test "a room's track draws the day's air and walls" {
   expect tab.texts(css(".reading")) == ["1.9° air", "0.0° walls"]
 
   expect points(tab, "walls")[132] != "132,92"
-  tab.click(css("[role=tab]", text: "Sun"))
+  show_day(tab, "Sun")
   expect points(tab, "walls")[132] == "132,92"
   expect points(tab, "air")[110] == "110,92" and tab.count(css(".booking")) == 0
   expect tab.texts(css(".reading")) == ["0.0° air", "0.0° walls"]

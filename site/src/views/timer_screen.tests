@@ -1,5 +1,5 @@
 import test_tabs { BrowserTab, css }
-import ../pages { go_to, open_hall, simple_hall }
+import ../pages { booking_names, go_to, open_hall, shown_cost, simple_hall }
 import ../rules/draft { draft }
 import ../rules/hall { Hall, Weather }
 import ../rules/helpers { dance, days_of, heating_of, read_clips, run_timer, span, varied_hall }
@@ -20,7 +20,7 @@ fn open_timer() -> BrowserTab {
   tab
 }
 
-fn card(tab: BrowserTab) -> List<Text> { tab.texts(css("figcaption > *")) }
+fn dial_captions(tab: BrowserTab) -> List<Text> { tab.texts(css("figcaption > *")) }
 
 test "the card follows each of the timer's limits" {
   tab = open_timer()
@@ -29,7 +29,7 @@ test "the card follows each of the timer's limits" {
   expect tab.texts(css(".switch-times")) == ["6 of 8 switch times"]
 
   tab.type("Switch times", "5")
-  expect card(tab) == [
+  expect dial_captions(tab) == [
     "Mon, Wed",
     "On 09:00, off 11:30",
     "Tue, Thu, Fri, Sun",
@@ -41,7 +41,7 @@ test "the card follows each of the timer's limits" {
 
   tab.type("In steps of", "1 hour")
   tab.type("Days it can group", "Weekdays, and the weekend")
-  expect card(tab) == ["Mon–Fri", "On 09:00, off 12:00", "Sat, Sun", "On 14:00, off 15:00"]
+  expect dial_captions(tab) == ["Mon–Fri", "On 09:00, off 12:00", "Sat, Sun", "On 14:00, off 15:00"]
   expect tab.texts(css(".summary b")) == ["5 h", "12 h"]
   expect tab.attribute(css(".dial:first-child .set"), "stroke-dasharray") == "180 1440"
   expect tab.attribute(css(".dial:first-child .set"), "stroke-dashoffset") == "-540"
@@ -53,7 +53,7 @@ test "a dance that runs past midnight takes one on and one off" {
   tab = open_hall(hall)
   go_to(tab, "Timer")
   expect tab.has_text(css(".cost"), "On for 6 h,")
-  expect card(tab) == ["Mon–Fri, Sun", "Off 01:00", "Sat", "On 19:00"]
+  expect dial_captions(tab) == ["Mon–Fri, Sun", "Off 01:00", "Sat", "On 19:00"]
 }
 
 test "a clip that ends at 24:00 is ended by an off at 00:00" {
@@ -61,7 +61,7 @@ test "a clip that ends at 24:00 is ended by an off at 00:00" {
   hall.timer.capacity = 2
   tab = open_hall(hall)
   go_to(tab, "Timer")
-  expect card(tab) == ["Mon–Fri, Sun", "Off 00:00", "Sat", "On 19:00"]
+  expect dial_captions(tab) == ["Mon–Fri, Sun", "Off 00:00", "Sat", "On 19:00"]
 }
 
 test "each size of timer is costed, and can be chosen" {
@@ -69,7 +69,7 @@ test "each size of timer is costed, and can be chosen" {
   tab = open_timer()
   expect tab.texts(css(".costs small"))[..7] == ["£32", "£32", "£11", "£11", "£9", "£9", "£9"]
   tab.click("2 switch times, £32.40")
-  expect tab.value("Switch times") == "2" and tab.texts(css(".figure strong")) == ["£32.40"]
+  expect tab.value("Switch times") == "2" and shown_cost(tab) == "£32.40"
 }
 
 test "an odd size of timer has a cost of its own" {
@@ -83,7 +83,7 @@ test "an odd size of timer has a cost of its own" {
   expect tab.texts(css(".costs [aria-pressed=true] > :is(small, b)")) == ["£52", "2"]
   tab.click("3 switch times, £19.80")
   expect tab.texts(css(".costs [aria-pressed=true] > :is(small, b)")) == ["£20", "3"]
-  expect tab.texts(css(".figure strong")) == ["£19.80"]
+  expect shown_cost(tab) == "£19.80"
 }
 
 test "the chart gathers a group's days, and draws the same heat for each" {
@@ -139,7 +139,7 @@ test "showing a cold booking goes back to the timeline" {
 fn set_from_card(tab: BrowserTab, hall: Hall) -> Heating {
   var switches = List<(Day, Int, Bool)>(), group = List<Day>(), set_days = List<Day>()
   var switch_times = 0, latest = -1
-  for line in card(tab) {
+  for line in dial_captions(tab) {
     if line == "Nothing to set" { continue }
     if not line.starts_with("On ") and not line.starts_with("Off ") {
       (group, latest) = (days_of(line), -1)
@@ -179,7 +179,7 @@ fn expect_card_to_add_up(tab: BrowserTab, hall: Hall) {
 
   outlook = look_ahead(hall, heating)
   expect tab.has_text(css(".cost"), "On for {length_text(heating.minutes())},")
-  expect tab.texts(css(".figure strong")) == [pounds_text(outlook.pence)]
+  expect shown_cost(tab) == pounds_text(outlook.pence)
   expect tab.texts(css(".cold-list li strong"))
     == outlook.cold.map(entry => copy entry.booking.name)
   for at, words in tab.texts(css(".cold-list li > p + p")) {
@@ -190,7 +190,7 @@ fn expect_card_to_add_up(tab: BrowserTab, hall: Hall) {
   }
 
   go_to(tab, "Bookings")
-  (names, verdicts) = (tab.texts(css("tbody td:first-child")), tab.texts(css("td .verdict")))
+  (names, verdicts) = (booking_names(tab), tab.texts(css("td .verdict")))
   expect names.size == hall.rooms.sum(room => room.bookings.size)
   for at, name in names {
     expect (verdicts[at] == "Cold") == outlook.cold.any(entry => entry.booking.name == name)

@@ -1,5 +1,5 @@
 import test_tabs { BrowserTab, css }
-import ../pages { go_to, hall_with_stage, open_hall, simple_hall }
+import ../pages { go_to, hall_with_stage, open_hall, shown_settings, simple_hall }
 import ../rules/hall { Booking, Hall }
 import ../rules/helpers { heating_of, span }
 
@@ -19,8 +19,7 @@ fn cold_list(tab: BrowserTab) -> List<Text> {
 
 test "the settings and the cost are the timer's" {
   tab = open_hall(squeezed_hall())
-  expect tab.texts(css(".settings :is(dt, dd)"))
-    == ["Mon, Wed", "On 09:00, off 11:30", "Tue, Thu–Sun", "Nothing to set"]
+  expect shown_settings(tab) == "Mon, Wed / On 09:00, off 11:30 / Tue, Thu–Sun / Nothing to set"
   expect tab.texts(css(".switch-times")) == ["2 of 3 switch times"]
   expect tab.texts(css(".cost p"))
     == ["£9.00 a week, estimated", "On for 5 h, using 90 kWh. Your clips alone would cost £5.10."]
