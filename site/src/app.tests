@@ -1,6 +1,6 @@
 import json
 import test_tabs { css, open_blank_tab, open_tab }
-import ./pages { go_to, open_hall, settings_and_cost, simple_hall }
+import ./pages { go_to, open_hall, open_saved, settings_and_cost, simple_hall }
 
 with test_tabs
 
@@ -36,9 +36,7 @@ test "the example can be loaded again" {
 }
 
 test "a damaged save is reported" {
-  tab = open_blank_tab()
-  tab.store(:local, "village-hall", `{"rooms": []}`)
-  tab.visit("/")
+  tab = open_saved(`{"rooms": []}`)
   expect tab.has_text(css(".alert"), "couldn't be read") and tab.count(css(".room-lane")) == 3
 }
 
@@ -53,9 +51,7 @@ test "a save that breaks one of the hall's rules is reported" {
   )
   saved_text = json.encode(simple_hall())
   expect saved_text.contains(sound)
-  tab = open_blank_tab()
-  tab.store(:local, "village-hall", saved_text.replace(sound, broken))
-  tab.visit("/")
+  tab = open_saved(saved_text.replace(sound, broken))
   expect tab.has_text(css(".alert"), "couldn't be read") and tab.count(css(".room-lane")) == 3
 }
 

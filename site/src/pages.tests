@@ -5,12 +5,24 @@ import ./rules/hall { Booking, Hall, Room, Weather }
 import ./rules/helpers { hall_with, heating_of, span }
 import ./rules/warm_ups { WarmUp }
 
-pub fn open_hall(hall: Hall) -> BrowserTab {
+const storage_key = "village-hall"
+
+// Opens the page in a browser that has this text as its save.
+pub fn open_saved(text: Str) -> BrowserTab {
   tab = open_blank_tab()
-  tab.store(:local, "village-hall", json.encode(hall))
+  tab.store(:local, storage_key, text)
   tab.visit("/")
   tab
 }
+
+pub fn open_hall(hall: Hall) -> BrowserTab { open_saved(json.encode(hall)) }
+
+// Saves a hall as another tab would. A tab that's asleep doesn't hear of it.
+pub fn save_elsewhere(tab: BrowserTab, hall: Hall, is_heard: Bool = true) {
+  tab.store(:local, storage_key, json.encode(hall), is_heard: is_heard)
+}
+
+pub fn stored_text(tab: BrowserTab) -> Text? { tab.stored(:local, storage_key) }
 
 // The example hall, on a touch screen.
 pub fn open_phone() -> BrowserTab {
@@ -78,6 +90,16 @@ pub fn shown_settings(tab: BrowserTab) -> Text {
 pub fn settings_and_cost(tab: BrowserTab) -> Text { "{shown_settings(tab)} / {shown_cost(tab)}" }
 
 pub fn booking_names(tab: BrowserTab) -> List<Text> { tab.texts(css("tbody td:first-child")) }
+
+// Moves the focus by Tab, or by Shift+Tab, until it's on the control that has this name.
+pub fn tab_to(tab: BrowserTab, name: Str, is_backward: Bool = false) {
+  for _ in 0..10 {
+    tab.press(if is_backward { "shift+tab" } else { "tab" })
+    if tab.is_focused(name) { return }
+  }
+
+  panic("the keyboard didn't reach {name}")
+}
 
 pub fn click_beside_dialog(tab: BrowserTab) {
   tab.point_at(role(:dialog), -50.0, 5.0)

@@ -1,6 +1,6 @@
 import json
 import test_tabs { BrowserTab, css }
-import ../pages { booking_names, go_to, open_hall, simple_hall }
+import ../pages { booking_names, go_to, open_hall, save_elsewhere, simple_hall, stored_text }
 import ../rules/hall { Booking }
 import ../rules/helpers { span }
 
@@ -11,7 +11,7 @@ fn miss_a_change(tab: BrowserTab) -> Text {
   var newer = simple_hall()
   choir = Booking { name: "Choir", day: :friday, span: span("19:00-20:00"), wanted: 9.0 }
   newer.rooms[0].bookings.insert(0, choir)
-  tab.store(:local, "village-hall", json.encode(newer), is_heard: false)
+  save_elsewhere(tab, newer, is_heard: false)
   json.encode(newer)
 }
 
@@ -48,7 +48,7 @@ test "no control saves over a change that its tab has missed" {
   go_to(tab, screen)
   newer = miss_a_change(tab)
   for control in presses.split_text(" > ") { tab.click(control) }
-  expect tab.stored(:local, "village-hall") == newer
+  expect stored_text(tab) == newer
   expect tab.has_text(css("main > .alert"), "so your last change wasn't made")
   expect tab.is_visible("2 cold bookings") and tab.is_disabled("Undo")
 }
@@ -101,5 +101,5 @@ test "starting over can still be undone after a key has been held" {
   }
 
   while tab.is_enabled("Undo") { tab.click("Undo") }
-  expect tab.stored(:local, "village-hall") == json.encode(simple_hall())
+  expect stored_text(tab) == json.encode(simple_hall())
 }

@@ -1,7 +1,7 @@
 // Which clip the keys act on, once the clips have changed under the focus.
 import json
 import test_tabs { BrowserTab, css, wait }
-import ../pages { open_hall, selected_clips, shown_clips, simple_hall, track_x }
+import ../pages { open_hall, save_elsewhere, selected_clips, shown_clips, simple_hall, track_x }
 import ../rules/hall { Hall }
 import ../rules/helpers { read_day }
 import ../rules/week { Day }
@@ -59,13 +59,12 @@ test "whatever else changes the clips, the keys act on the one that he chose, or
   tab.type("Playhead", "1435")
   if each(false, true) { tab.click("Clip 14:00–15:00") } else { tab.focus("Clip 14:00–15:00") }
   match each("one goes", "one comes", "his goes", "a cut", "a refusal", "midnight") {
-    "one goes" => change_elsewhere(tab, usual[1..])
-    "one comes" => change_elsewhere(tab, usual + ["01:00-02:00"])
-    "his goes" => change_elsewhere(tab, [usual[0], usual[2]])
+    "one goes" => save_elsewhere(tab, hall_of(usual[1..]))
+    "one comes" => save_elsewhere(tab, hall_of(usual + ["01:00-02:00"]))
+    "his goes" => save_elsewhere(tab, hall_of([usual[0], usual[2]]))
     "a cut" => tab.fire_event("Cut the waste", "click")
     "a refusal" => {
-      missed = hall_of(["13:00-17:00"])
-      tab.store(:local, "village-hall", json.encode(missed), is_heard: false)
+      save_elsewhere(tab, hall_of(["13:00-17:00"]), is_heard: false)
       tab.press("right")
     }
     else => tab.fire_event("Play", "click")
@@ -74,10 +73,6 @@ test "whatever else changes the clips, the keys act on the one that he chose, or
   wait(1s)
   expect shown_clips(tab) != ["08:00–11:00", "14:00–15:00", "19:00–21:00"]
   expect_keys_keep_to(tab, "14:00–15:00")
-}
-
-fn change_elsewhere(tab: BrowserTab, monday: [Str]) {
-  tab.store(:local, "village-hall", json.encode(hall_of(monday)))
 }
 
 test "after any touch on the track, the keys act on the selected clip, or on none" {

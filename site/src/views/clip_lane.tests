@@ -1,5 +1,5 @@
 import test_tabs { BrowserTab, css, open_tab, role, wait }
-import ../pages { open_hall, shown_clips, shown_cost, simple_hall }
+import ../pages { open_hall, shown_clips, shown_cost, simple_hall, tab_to }
 import ../rules/hall { Hall }
 import ../rules/helpers { heating_of, read_day, span }
 
@@ -138,20 +138,11 @@ fn open_three_clips() -> BrowserTab {
   open_hall(Hall { ..simple_hall(), clips: read_day(:monday, spans) })
 }
 
-// Goes back through the page with the keyboard, and presses the control that has this name.
-fn tab_back_and_press(tab: BrowserTab, name: Str) {
-  for _ in 0..10 {
-    tab.press("shift+tab")
-    if tab.is_focused(name) { return tab.press("enter") }
-  }
-
-  panic("the keyboard didn't reach {name}")
-}
-
 test "a day's second clip can be trimmed with the keyboard" {
   tab = open_three_clips()
   tab.press_in("Clip 11:10–13:00", "enter")
-  tab_back_and_press(tab, "Off later")
+  tab_to(tab, "Off later", is_backward: true)
+  tab.press("enter")
   expect shown_clips(tab) == ["09:00–11:00", "11:10–13:05", "18:00–20:00"]
 }
 
@@ -168,7 +159,8 @@ test "each button does the same to each clip by the keyboard as by the mouse" {
       expect shown_clips(tab) == before and before != by_mouse
 
       tab.press_in("Clip {times}", "enter")
-      tab_back_and_press(tab, button)
+      tab_to(tab, button, is_backward: true)
+      tab.press("enter")
       expect shown_clips(tab) == by_mouse
       tab.press("ctrl+z")
     }

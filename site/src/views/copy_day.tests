@@ -1,6 +1,7 @@
-import json
 import test_tabs { BrowserTab, css, open_tab, role, wait }
-import ../pages { clips_on, open_hall, show_day, shown_cost, shown_settings }
+import ../pages {
+  clips_on, open_hall, save_elsewhere, show_day, shown_cost, shown_settings, tab_to,
+}
 import ../rules/hall { Booking, Hall }
 import ../rules/helpers { party_hall, read_clips, span }
 
@@ -83,15 +84,6 @@ test "a copy stops the clips following the bookings, until it's undone" {
   expect shown_cost(tab) == "£30.06" and cold(tab) == ["Mon 14.1", "Tue 15.9"]
   tab.click("Undo")
   expect tab.is_checked("Clips follow the bookings")
-}
-
-fn tab_to(tab: BrowserTab, name: Str) {
-  for _ in 0..10 {
-    if tab.is_focused(name) { return }
-    tab.press("tab")
-  }
-
-  panic("the keyboard didn't reach {name}")
 }
 
 test "the keyboard copies a locked clip to all six other days, and the copies are locked" {
@@ -248,7 +240,7 @@ test "a copy that a missed change stopped keeps its ticks, and can be made again
   tab = open_with([(:monday, "05:00-12:00")])
   tick(tab, "Mon", ["Tue"])
   newer = Hall { ..preschool(), clips: read_clips([(:monday, "06:00-12:00")]) }
-  tab.store(:local, "village-hall", json.encode(newer), is_heard: false)
+  save_elsewhere(tab, newer, is_heard: false)
   tab.click("Copy")
   expect tab.has_text(css("dialog .alert"), "so your last change wasn't made") and status(tab) == ""
   tab.click("Copy")

@@ -1,7 +1,7 @@
 // What the keys do once a booking or a warm-up has gone from under the focus.
 import json
 import test_tabs { BrowserTab, css, open_tab, wait }
-import ../pages { booking_names, go_to, hall_with_stage, open_hall }
+import ../pages { booking_names, go_to, hall_with_stage, open_hall, save_elsewhere }
 import ../rules/hall { Booking, Hall, Room }
 import ../rules/helpers { span }
 import ../rules/warm_ups { WarmUp }
@@ -117,10 +117,10 @@ test "whatever an undo or another tab does to a list, Enter deletes the chosen e
       }
 
       tab.focus(list.bin(chosen))
-      store(tab, newer)
+      save_and_wait(tab, newer)
       tab.press("enter")
       expect [without(all, [other]), without(all, [other, chosen])].has(list.read(tab))
-      store(tab, listed_hall())
+      save_and_wait(tab, listed_hall())
       if other == chosen { continue }
 
       // An undo brings that entry back.
@@ -128,13 +128,13 @@ test "whatever an undo or another tab does to a list, Enter deletes the chosen e
       tab.focus(list.bin(if other < chosen { chosen - 1 } else { chosen }, 2 + other / 3))
       for key in ["ctrl+z", "enter"] { tab.press(key) }
       expect [all, without(all, [chosen])].has(list.read(tab))
-      store(tab, listed_hall())
+      save_and_wait(tab, listed_hall())
     }
   }
 }
 
-fn store(tab: BrowserTab, hall: Hall) {
-  tab.store(:local, "village-hall", json.encode(hall))
+fn save_and_wait(tab: BrowserTab, hall: Hall) {
+  save_elsewhere(tab, hall)
   wait(1s)
 }
 
@@ -146,7 +146,7 @@ test "when another tab removes a room, Enter deletes nothing from the one that t
   go_to(tab, list.screen)
   tab.focus(list.bin(0))
   hall.rooms.remove(0)
-  store(tab, hall)
+  save_and_wait(tab, hall)
   tab.press("enter")
   expect list.read(tab).size == 3
 }

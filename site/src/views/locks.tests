@@ -1,5 +1,5 @@
 import test_tabs { BrowserTab, css, open_tab, wait }
-import ../pages { clips_on, open_hall, settings_and_cost, show_day, shown_settings }
+import ../pages { clips_on, open_hall, settings_and_cost, show_day, shown_settings, tab_to }
 import ../rules/hall { Hall }
 import ../rules/helpers { party_hall, read_day }
 import ../rules/schedule { Heating }
@@ -42,10 +42,7 @@ test "a lock shows as a padlock, is saved, and stops the clips following the boo
 test "the keyboard locks and unlocks a clip, and each is a step to undo" {
   tab = open_saturday(party_hall())
   tab.press_in("Clip 09:50–16:00", "enter")
-  for _ in 0..10 {
-    if not tab.is_focused("Lock clip") { tab.press("shift+tab") }
-  }
-
+  tab_to(tab, "Lock clip", is_backward: true)
   tab.press("enter")
   expect tab.is_visible("Clip 09:50–16:00, locked") and tab.is_focused("Unlock clip")
   tab.press("enter")

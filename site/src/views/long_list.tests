@@ -1,7 +1,7 @@
 // Lists of bookings that are too long for all their rows to be drawn.
 import json
 import test_tabs { BrowserTab, css }
-import ../pages { go_to, open_hall }
+import ../pages { go_to, open_hall, stored_text }
 import ../rules/hall { Booking, Hall, Room }
 import ../rules/helpers { hall_with }
 import ../rules/week { Day, Span }
@@ -18,7 +18,7 @@ fn classes(times: Int) -> List<Booking> {
 }
 
 fn saved_bookings(tab: BrowserTab) -> List<Booking> {
-  text = tab.stored(:local, "village-hall") else panic("no hall is saved")
+  text = stored_text(tab) else panic("no hall is saved")
   hall = json.decode<Hall>(text) catch _ { panic("the saved hall can't be read") }
   hall.rooms.flat_map(room => copy room.bookings)
 }

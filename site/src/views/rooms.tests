@@ -1,6 +1,6 @@
 import json
 import test_tabs { BrowserTab, css, open_blank_tab, open_tab }
-import ../pages { go_to, open_hall, shown_cost, simple_hall }
+import ../pages { go_to, open_hall, open_saved, shown_cost, simple_hall, stored_text }
 
 with test_tabs
 
@@ -172,10 +172,10 @@ test "a price is taken just if it's from 0 to 200, with up to four decimals" {
     expect tab.value(price) == shown and not is_refused(tab)
   }
 
-  before = tab.stored(:local, "village-hall")
+  before = stored_text(tab)
   for text in ["200.0001", "-0.0001", "0.00001", "", "6.2.9", "1,000", "7p", "9".repeat(40)] {
     give_price(tab, text)
-    expect is_refused(tab) and tab.stored(:local, "village-hall") == before
+    expect is_refused(tab) and stored_text(tab) == before
     give_price(tab, "200")
     expect not is_refused(tab)
   }
@@ -194,9 +194,7 @@ test "a hall that was saved with two decimals opens with the same price and cost
   fuel = `"fuel":{"stet_version":2,"price":10.0000,`
   saved_text = json.encode(simple_hall())
   expect saved_text.contains(fuel)
-  tab = open_blank_tab()
-  tab.store(:local, "village-hall", saved_text.replace(fuel, `"fuel":{"price":6.29,`))
-  tab.visit("/")
+  tab = open_saved(saved_text.replace(fuel, `"fuel":{"price":6.29,`))
   go_to(tab, "Rooms")
   expect tab.value(price) == "6.29" and shown_cost(tab) == "£2.26"
 }

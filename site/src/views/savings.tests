@@ -1,6 +1,9 @@
 import json
 import test_tabs { BrowserTab, becomes_true, css, open_blank_tab, open_tab, wait }
-import ../pages { clips_on, go_to, open_hall, settings_and_cost, show_day, shown_cost }
+import ../pages {
+  clips_on, go_to, open_hall, open_saved, save_elsewhere, settings_and_cost, show_day, shown_cost,
+  stored_text,
+}
 import ../rules/hall { Hall }
 import ../rules/helpers { heating_of, party_hall, span }
 
@@ -36,18 +39,12 @@ test "warming a booking up goes by the degrees in hand" {
 }
 
 test "a hall that was saved before there was a choice has half a degree in hand" {
-  tab = open_blank_tab()
-  tab.store(
-    :local,
-    "village-hall",
-    """
-      \{"rooms":[\{"name":"Hall","radiators":20.0,"thermostat":20.0,"walls":"brick","warm_ups":[],
-      "bookings":[\{"name":"Party","day":"saturday","span":\{"start":840,"end":960},"wanted":16.0}]}],
-      "weather":\{"night":1,"day":7},"fuel":\{"price":7.00,"efficiency":85},
-      "timer":\{"capacity":8,"step":"quarter","blocks":"any_days"}}
-      """,
-  )
-  tab.visit("/")
+  tab = open_saved("""
+    \{"rooms":[\{"name":"Hall","radiators":20.0,"thermostat":20.0,"walls":"brick","warm_ups":[],
+    "bookings":[\{"name":"Party","day":"saturday","span":\{"start":840,"end":960},"wanted":16.0}]}],
+    "weather":\{"night":1,"day":7},"fuel":\{"price":7.00,"efficiency":85},
+    "timer":\{"capacity":8,"step":"quarter","blocks":"any_days"}}
+    """)
   expect tab.value("Degrees in hand") == "half" and clips_on(tab, "Sat") == ["09:50–16:00"]
   expect shown_cost(tab) == "£10.29"
 }
@@ -160,9 +157,9 @@ test "a cut shows that it's working, and doesn't wipe out a change that's made m
 
 test "a cut doesn't save over a change that its tab has missed" {
   tab = open_hall(party_with("06:00-20:00"))
-  newer = json.encode(party_with("05:00-20:00"))
-  tab.store(:local, "village-hall", newer, is_heard: false)
+  newer = party_with("05:00-20:00")
+  save_elsewhere(tab, newer, is_heard: false)
   cut(tab)
-  expect tab.stored(:local, "village-hall") == newer and status(tab) == ""
+  expect stored_text(tab) == json.encode(newer) and status(tab) == ""
   expect tab.has_text(css("main > .alert"), "so your last change wasn't made")
 }

@@ -1,6 +1,6 @@
 // Swipes that scroll the page on a phone, and the taps and drags that they mustn't be taken for.
 import test_tabs { BrowserTab, css }
-import ../pages { go_to, open_phone, selected_clips, shown_clips, shown_cost, track_x }
+import ../pages { go_to, open_phone, selected_clips, shown_clips, shown_cost, stored_text, track_x }
 
 with test_tabs
 
@@ -61,7 +61,7 @@ test "a swipe up from the clips' track scrolls, and a sideways one moves a clip"
 fn make_history(tab: BrowserTab) -> Text? {
   for day in ["8", "9"] { tab.type("Day temperature", day) }
   tab.click("Undo")
-  tab.stored(:local, "village-hall")
+  stored_text(tab)
 }
 
 fn expect_same_history(tab: BrowserTab) {
@@ -94,7 +94,7 @@ test "a swipe from any control of any screen scrolls, and leaves the hall, undo 
     tab.finger_down(page, x, y)
     tab.finger_move(page, x - 10.0, if before < -100.0 { y + 60.0 } else { max(y - 60.0, 1.0) })
     tab.finger_up()
-    expect tab.stored(:local, "village-hall") == hall and tab.bounding_box(page).y != before
+    expect stored_text(tab) == hall and tab.bounding_box(page).y != before
   }
 
   expect_same_history(tab)
@@ -114,7 +114,7 @@ test "no swipe that sets off up or down changes the weather, a clip or the selec
     // The last is too short for Chromium to scroll by.
     for (across, down) in [(0.0, 80.0), (30.0, -32.0), (-32.0, 32.0), (5.0, -12.0)] {
       _ = swipe(tab, target, x, across, down)
-      expect tab.stored(:local, "village-hall") == hall and weather(tab) == "1 to 8"
+      expect stored_text(tab) == hall and weather(tab) == "1 to 8"
       expect selected_clips(tab) == ["18:25–21:30"]
     }
   }
@@ -129,7 +129,7 @@ test "a finger that lands on the slider while another is scrolling changes nothi
   tab.finger_move(css(".weather strong"), 5.0, -60.0)
   tab.finger_down(slider(), 300.0, 8.0, finger: 2)
   for finger in [1, 2] { tab.finger_up(finger: finger) }
-  expect tab.stored(:local, "village-hall") == hall
+  expect stored_text(tab) == hall
   expect_same_history(tab)
 }
 
