@@ -1,6 +1,7 @@
 import json
 import test_tabs { css, open_blank_tab, open_tab }
 import ./pages { go_to, open_hall, open_saved, settings_and_cost, simple_hall }
+import ./pointers { track }
 
 with test_tabs
 
@@ -72,9 +73,9 @@ test "every screen fits a phone" {
   }
 
   // Selecting a clip mustn't move the track from under a finger.
-  before = tab.bounding_box(css(".clip-lane")).y
+  before = tab.bounding_box(track()).y
   tab.press_in("Clip 07:40–11:30", "enter")
-  expect tab.is_visible("Delete clip") and tab.bounding_box(css(".clip-lane")).y == before
+  expect tab.is_visible("Delete clip") and tab.bounding_box(track()).y == before
   expect not tab.overflows_horizontally(css(".tools"))
 }
 

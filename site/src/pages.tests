@@ -1,4 +1,4 @@
-// What the page tests share.
+// What the page tests share: halls to open, and ways to work the page and read it back.
 import json
 import test_tabs { BrowserTab, css, open_blank_tab, role }
 import ./rules/hall { Booking, Hall, Room, Weather }
@@ -73,11 +73,6 @@ pub fn shown_clips(tab: BrowserTab) -> List<Text> {
 
 pub fn selected_clips(tab: BrowserTab) -> List<Text> {
   shown_clips(tab).filter(clip => tab.attribute("Clip {clip}", "aria-pressed") == "true")
-}
-
-// How far along the clips' track this hour is, in pixels.
-pub fn track_x(tab: BrowserTab, hour: F64) -> F64 {
-  tab.bounding_box(css(".clip-lane")).width * hour / 24.0
 }
 
 pub fn shown_cost(tab: BrowserTab) -> Text { tab.texts(css(".figure strong")).join("") }

@@ -1,10 +1,11 @@
 // Which clip the keys act on, once the clips have changed under the focus.
 import json
 import test_tabs { BrowserTab, css, wait }
-import ../pages { open_hall, save_elsewhere, selected_clips, shown_clips, simple_hall, track_x }
+import ../pages { open_hall, save_elsewhere, selected_clips, shown_clips, simple_hall }
 import ../rules/hall { Hall }
 import ../rules/helpers { read_day }
 import ../rules/week { Day }
+import ../pointers { drag, press_track }
 
 with test_tabs
 
@@ -14,13 +15,6 @@ fn hall_of(monday: [Str]) -> Hall {
 }
 
 const usual: List<Str> = ["08:00-11:00", "14:00-15:00", "19:00-21:00"]
-
-fn drag(tab: BrowserTab, from: F64, to: F64) {
-  tab.point_at(css(".clip-lane"), track_x(tab, from), 20.0)
-  tab.pointer_down()
-  tab.point_at(css(".clip-lane"), track_x(tab, to), 20.0)
-  tab.pointer_up()
-}
 
 // Only his own clip may be moved or deleted, and only if it's shown as selected.
 fn expect_keys_keep_to(tab: BrowserTab, own: Str) {
@@ -83,8 +77,6 @@ test "after any touch on the track, the keys act on the selected clip, or on non
 
   // Chromium takes each of these for a tap, though the last two are a swipe and a drag.
   (hour, across, down) = each((9.5, 0.0, 0.0), (4.0, 0.0, 0.0), (9.5, 0.0, 12.0), (14.5, 12.0, 0.0))
-  tab.finger_down(css(".clip-lane"), track_x(tab, hour), 20.0)
-  tab.finger_move(css(".clip-lane"), track_x(tab, hour) + across, 20.0 + down)
-  tab.finger_up()
+  press_track(tab, :finger, hour, [(across, down)])
   expect_keys_keep_to(tab, selected_clips(tab).join(""))
 }

@@ -2,23 +2,9 @@ import test_tabs { BrowserTab, css, open_tab, role, wait }
 import ../pages { open_hall, shown_clips, shown_cost, simple_hall, tab_to }
 import ../rules/hall { Hall }
 import ../rules/helpers { heating_of, read_day, span }
+import ../pointers { drag, hold_and_move, hold_track, point_at_hour, track_x }
 
 with test_tabs
-
-fn point_at_hour(tab: BrowserTab, hour: F64) {
-  tab.point_at(css(".clip-lane"), tab.bounding_box(css(".clip-lane")).width * hour / 24.0, 20.0)
-}
-
-fn hold_and_move(tab: BrowserTab, from: F64, to: F64) {
-  point_at_hour(tab, from)
-  tab.pointer_down()
-  point_at_hour(tab, to)
-}
-
-fn drag(tab: BrowserTab, from: F64, to: F64) {
-  hold_and_move(tab, from, to)
-  tab.pointer_up()
-}
 
 test "a clip is trimmed by its ends, and moved by its middle" {
   tab = open_hall(simple_hall())
@@ -74,9 +60,7 @@ test "a drag that's interrupted changes nothing" {
 
 test "a finger that's taken over by the browser changes nothing" {
   tab = open_hall(simple_hall())
-  hour = tab.bounding_box(css(".clip-lane")).width / 24.0
-  tab.finger_down(css(".clip-lane"), 10.0 * hour, 20.0)
-  tab.finger_move(css(".clip-lane"), 13.0 * hour, 20.0)
+  hold_track(tab, :finger, 10.0, [(track_x(tab, 3.0), 0.0)])
   expect shown_clips(tab) == ["12:00–14:00"]
   tab.cancel_touch()
   expect shown_clips(tab) == ["09:00–11:00"]

@@ -3,6 +3,7 @@ import ../pages { clips_on, open_hall, settings_and_cost, show_day, shown_settin
 import ../rules/hall { Hall }
 import ../rules/helpers { party_hall, read_day }
 import ../rules/schedule { Heating }
+import ../pointers { drag, hold_track, track_x }
 
 with test_tabs
 
@@ -18,14 +19,6 @@ fn open_with_lock(locked: Str, unlocked: [Str]) -> BrowserTab {
     clips: read_day(:saturday, unlocked),
     locked: read_day(:saturday, [locked]),
   })
-}
-
-fn drag(tab: BrowserTab, from: F64, to: F64) {
-  hour = tab.bounding_box(css(".clip-lane")).width / 24.0
-  tab.point_at(css(".clip-lane"), from * hour, 20.0)
-  tab.pointer_down()
-  tab.point_at(css(".clip-lane"), to * hour, 20.0)
-  tab.pointer_up()
 }
 
 test "a lock shows as a padlock, is saved, and stops the clips following the bookings" {
@@ -120,9 +113,7 @@ test "a clip that another tab locks in the middle of a drag stays where it was" 
   show_day(other, "Sat")
   other.press_in("Clip 06:00–09:00", "enter")
 
-  hour = tab.bounding_box(css(".clip-lane")).width / 24.0
-  tab.finger_down(css(".clip-lane"), 7.5 * hour, 20.0)
-  tab.finger_move(css(".clip-lane"), 13.5 * hour, 20.0)
+  hold_track(tab, :finger, 7.5, [(track_x(tab, 6.0), 0.0)])
   expect tab.is_visible("Clip 12:00–15:00")
   other.click("Lock clip")
   wait(1s)

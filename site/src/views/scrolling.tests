@@ -1,29 +1,11 @@
 // Swipes that scroll the page on a phone, and the taps and drags that they mustn't be taken for.
 import test_tabs { BrowserTab, css }
-import ../pages { go_to, open_phone, selected_clips, shown_clips, shown_cost, stored_text, track_x }
+import ../pages { go_to, open_phone, selected_clips, shown_clips, shown_cost, stored_text }
+import ../pointers { scroll_to, swipe, track, track_x }
 
 with test_tabs
 
 fn slider() -> Text { css(".weather [role=group]") }
-
-fn track() -> Text { css(".clip-lane") }
-
-// Turns the wheel until this height on the page is as near the window's middle as it can be.
-fn scroll_to(tab: BrowserTab, y: F64) {
-  tab.scroll_by(css("html"), 0.0, tab.bounding_box(css("html")).y + y - 400.0)
-}
-
-// Swipes from halfway down an element, by so many pixels. Returns how far that scrolled the page.
-fn swipe(tab: BrowserTab, target: Str, x: F64, across: F64, down: F64) -> F64 {
-  box = tab.bounding_box(target)
-  scroll_to(tab, box.y - tab.bounding_box(css("html")).y)
-  y = box.height / 2.0
-  tab.finger_down(target, x, y)
-  before = tab.bounding_box(target).y
-  if (across, down) != (0.0, 0.0) { tab.finger_move(target, x + across, y + down) }
-  tab.finger_up()
-  before - tab.bounding_box(target).y
-}
 
 fn weather(tab: BrowserTab) -> Text {
   words = tab.texts(css(".weather p span")).join("")

@@ -1,27 +1,11 @@
 // Taps and clicks that slip a little on the clips' track.
 import test_tabs { BrowserTab, css, open_tab }
-import ../pages {
-  open_hall, open_phone, selected_clips, shown_clips, shown_cost, simple_hall, track_x,
-}
+import ../pages { open_hall, open_phone, selected_clips, shown_clips, shown_cost, simple_hall }
 import ../rules/hall { Hall }
 import ../rules/helpers { heating_of, span }
+import ../pointers { Pointer, press_track, track_x }
 
 with test_tabs
-
-// Presses the track at an hour, goes to each point, in pixels from there, and lets go.
-fn press(tab: BrowserTab, is_finger: Bool, hour: F64, path: [(F64, F64)]) {
-  (track, x, y) = (css(".clip-lane"), track_x(tab, hour), 20.0)
-  if is_finger {
-    tab.finger_down(track, x, y)
-    for (across, down) in path { tab.finger_move(track, x + across, y + down) }
-    tab.finger_up()
-  } else {
-    tab.point_at(track, x, y)
-    tab.pointer_down()
-    for (across, down) in path { tab.point_at(track, x + across, y + down) }
-    tab.pointer_up()
-  }
-}
 
 fn open_wide() -> BrowserTab {
   tab = open_tab("/")
@@ -32,17 +16,17 @@ fn open_wide() -> BrowserTab {
 test "a tap that slips selects a clip, and leaves it following the bookings" {
   tab = open_phone()
   tab.click("Clips follow the bookings")
-  press(tab, true, 8.25, [(3.0, 0.0)])
+  press_track(tab, :finger, 8.25, [(3.0, 0.0)])
   expect shown_clips(tab) == ["05:05–11:30", "18:35–21:30"] and shown_cost(tab) == "£76.27"
   expect selected_clips(tab) == ["05:05–11:30"] and tab.is_checked("Clips follow the bookings")
 }
 
 test "a click that slips draws no clip, and a drag can come back to five minutes" {
   tab = open_wide()
-  for slip in [1.0, 3.0] { press(tab, false, 2.0, [(slip, 0.0)]) }
+  for slip in [1.0, 3.0] { press_track(tab, :mouse, 2.0, [(slip, 0.0)]) }
   expect shown_clips(tab) == ["07:40–11:30", "18:25–21:30"] and shown_cost(tab) == "£74.47"
 
-  press(tab, false, 9.0 + 35.0 / 60.0, [(20.0, 0.0), (track_x(tab, 5.0 / 60.0), 0.0)])
+  press_track(tab, :mouse, 9.0 + 35.0 / 60.0, [(20.0, 0.0), (track_x(tab, 5.0 / 60.0), 0.0)])
   expect shown_clips(tab) == ["07:45–11:35", "18:25–21:30"] and shown_cost(tab) == "£74.23"
 }
 
@@ -58,19 +42,19 @@ const places = [12.0, 15.0, 18.0, 5.0]
 
 test "a press that stays within its limit does just what a still one does, wherever it is" {
   set_time_limit(3m)
-  (is_finger, limit) = each((false, 4.0), (true, 10.0))
+  (pointer, limit) = each((Pointer.mouse, 4.0), (Pointer.finger, 10.0))
   tab = open_afternoon_clip()
   ways = [(1.0, 0.0), (-1.0, 0.0), (0.0, 1.0), (0.8, -0.6), (-0.6, 0.8), (0.3, 0.0)]
   slips = ways.map(((across, down)) => (across * limit, down * limit))
   for hour in places {
-    press(tab, is_finger, hour, [])
+    press_track(tab, pointer, hour, [])
     when_still = selected_clips(tab)
 
     // The last path wanders much further than the limit, without ever leaving it.
     for path in slips.map(slip => List.filled(1, slip)) + [slips] {
       // A click elsewhere first changes the selection.
-      press(tab, false, if hour == 5.0 { 15.0 } else { 5.0 }, [])
-      press(tab, is_finger, hour, path)
+      press_track(tab, :mouse, if hour == 5.0 { 15.0 } else { 5.0 }, [])
+      press_track(tab, pointer, hour, path)
       expect shown_clips(tab) == ["12:00–18:00"] and tab.is_disabled("Undo")
       expect selected_clips(tab) == when_still
     }
@@ -79,12 +63,12 @@ test "a press that stays within its limit does just what a still one does, where
 
 test "a press that goes past its limit is a drag from where it began, wherever it is" {
   set_time_limit(120s)
-  (is_finger, limit) = each((false, 4.0), (true, 10.0))
+  (pointer, limit) = each((Pointer.mouse, 4.0), (Pointer.finger, 10.0))
   tab = open_afternoon_clip()
   dragged = ["12:05–18:00", "12:05–18:05", "12:00–18:05", "05:00–05:05, 12:00–18:00"]
   for at, hour in places {
     for way in [1.0, -1.0] {
-      press(tab, is_finger, hour, [(way * (limit + 1.0), 0.0), (track_x(tab, 5.0 / 60.0), 0.0)])
+      press_track(tab, pointer, hour, [(way * (limit + 1.0), 0.0), (track_x(tab, 5.0 / 60.0), 0.0)])
       expect shown_clips(tab).join(", ") == dragged[at]
       tab.click("Undo")
     }
