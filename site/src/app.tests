@@ -1,5 +1,5 @@
 import json
-import test_tabs { css, open_blank_tab, open_tab }
+import test_tabs { css, open_tab }
 import ./pages { go_to, open_hall, open_saved, settings_and_cost, simple_hall }
 import ./pointers { track }
 

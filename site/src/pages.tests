@@ -84,6 +84,18 @@ pub fn shown_settings(tab: BrowserTab) -> Text {
 
 pub fn settings_and_cost(tab: BrowserTab) -> Text { "{shown_settings(tab)} / {shown_cost(tab)}" }
 
+// The night's and the day's temperatures, on which the slider and its label have to agree.
+pub fn shown_weather(tab: BrowserTab) -> Text {
+  words = tab.texts(css(".weather p span")).join("")
+  (night, day) = (tab.value("Night temperature"), tab.value("Day temperature"))
+  expect words == "{night}° at night, {day}° by day"
+  "{night} to {day}"
+}
+
+pub fn shown_cold_list(tab: BrowserTab) -> List<Text> {
+  tab.texts(css(".cold-list :is(h2, strong, small, li > p + p, .why)"))
+}
+
 pub fn booking_names(tab: BrowserTab) -> List<Text> { tab.texts(css("tbody td:first-child")) }
 
 // Moves the focus by Tab, or by Shift+Tab, until it's on the control that has this name.
@@ -100,4 +112,21 @@ pub fn click_beside_dialog(tab: BrowserTab) {
   tab.point_at(role(:dialog), -50.0, 5.0)
   tab.pointer_down()
   tab.pointer_up()
+}
+
+// Leaves one step to undo and one to redo, and returns the hall as it's saved.
+pub fn make_history(tab: BrowserTab) -> Text? {
+  for day in ["8", "9"] { tab.type("Day temperature", day) }
+  tab.click("Undo")
+  stored_text(tab)
+}
+
+// Expects that undo and redo still have just the steps that `make_history` left.
+pub fn expect_same_history(tab: BrowserTab) {
+  go_to(tab, "Timeline")
+  expect shown_weather(tab) == "1 to 8"
+  tab.click("Redo")
+  expect shown_weather(tab) == "1 to 9" and tab.is_disabled("Redo")
+  for _ in 0..2 { tab.click("Undo") }
+  expect shown_weather(tab) == "1 to 7" and tab.is_disabled("Undo")
 }

@@ -3,6 +3,8 @@ import test_tabs { BrowserTab, css }
 
 pub type Pointer = mouse | finger
 
+pub fn weather_slider() -> Text { css(".weather [role=group]") }
+
 // The clips' track, and how far down it the tests press.
 pub fn track() -> Text { css(".clip-lane") }
 

@@ -1,11 +1,9 @@
 // Which clip the keys act on, once the clips have changed under the focus.
-import json
-import test_tabs { BrowserTab, css, wait }
+import test_tabs { BrowserTab, wait }
 import ../pages { open_hall, save_elsewhere, selected_clips, shown_clips, simple_hall }
+import ../pointers { drag, press_track }
 import ../rules/hall { Hall }
 import ../rules/helpers { read_day }
-import ../rules/week { Day }
-import ../pointers { drag, press_track }
 
 with test_tabs
 

@@ -1,8 +1,8 @@
 import test_tabs { BrowserTab, css, open_tab, role, wait }
 import ../pages { open_hall, shown_clips, shown_cost, simple_hall, tab_to }
+import ../pointers { drag, hold_and_move, hold_track, point_at_hour, track_x }
 import ../rules/hall { Hall }
 import ../rules/helpers { heating_of, read_day, span }
-import ../pointers { drag, hold_and_move, hold_track, point_at_hour, track_x }
 
 with test_tabs
 

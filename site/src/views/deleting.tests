@@ -1,5 +1,4 @@
 // What the keys do once a booking or a warm-up has gone from under the focus.
-import json
 import test_tabs { BrowserTab, css, open_tab, wait }
 import ../pages { booking_names, go_to, hall_with_stage, open_hall, save_elsewhere }
 import ../rules/hall { Booking, Hall, Room }

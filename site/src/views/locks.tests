@@ -1,9 +1,8 @@
 import test_tabs { BrowserTab, css, open_tab, wait }
 import ../pages { clips_on, open_hall, settings_and_cost, show_day, shown_settings, tab_to }
+import ../pointers { drag, hold_track, track_x }
 import ../rules/hall { Hall }
 import ../rules/helpers { party_hall, read_day }
-import ../rules/schedule { Heating }
-import ../pointers { drag, hold_track, track_x }
 
 with test_tabs
 

@@ -1,5 +1,5 @@
 import json
-import test_tabs { BrowserTab, becomes_true, css, open_blank_tab, open_tab, wait }
+import test_tabs { BrowserTab, becomes_true, css, open_tab, wait }
 import ../pages {
   clips_on, go_to, open_hall, open_saved, save_elsewhere, settings_and_cost, show_day, shown_cost,
   stored_text,

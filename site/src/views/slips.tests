@@ -1,9 +1,9 @@
 // Taps and clicks that slip a little on the clips' track.
-import test_tabs { BrowserTab, css, open_tab }
+import test_tabs { BrowserTab, open_tab }
 import ../pages { open_hall, open_phone, selected_clips, shown_clips, shown_cost, simple_hall }
+import ../pointers { Pointer, press_track, track_x }
 import ../rules/hall { Hall }
 import ../rules/helpers { heating_of, span }
-import ../pointers { Pointer, press_track, track_x }
 
 with test_tabs
 

@@ -1,5 +1,5 @@
-import test_tabs { BrowserTab, css }
-import ../pages { go_to, hall_with_stage, open_hall, shown_settings, simple_hall }
+import test_tabs { css }
+import ../pages { go_to, hall_with_stage, open_hall, shown_cold_list, shown_settings, simple_hall }
 import ../rules/hall { Booking, Hall }
 import ../rules/helpers { heating_of, span }
 
@@ -13,10 +13,6 @@ fn squeezed_hall() -> Hall {
   hall
 }
 
-fn cold_list(tab: BrowserTab) -> List<Text> {
-  tab.texts(css(".cold-list :is(h2, strong, small, li > p + p, .why)"))
-}
-
 test "the settings and the cost are the timer's" {
   tab = open_hall(squeezed_hall())
   expect shown_settings(tab) == "Mon, Wed / On 09:00, off 11:30 / Tue, Thu–Sun / Nothing to set"
@@ -27,7 +23,7 @@ test "the settings and the cost are the timer's" {
 
 test "a cold booking is listed until it's warmed up" {
   tab = open_hall(simple_hall())
-  expect cold_list(tab) == [
+  expect shown_cold_list(tab) == [
     "1 cold booking",
     "Toddlers",
     "Mon 10:00–11:00 · Main hall",
@@ -35,13 +31,13 @@ test "a cold booking is listed until it's warmed up" {
   ]
 
   tab.click("Warm up Toddlers")
-  expect cold_list(tab) == ["Every booking is warm"]
+  expect shown_cold_list(tab) == ["Every booking is warm"]
   expect tab.texts(css(".settings dd")) == ["On 08:00, off 11:00", "Nothing to set"]
 }
 
 test "a booking that starts warm is listed if it cools before the end" {
   tab = open_hall(Hall { ..simple_hall(), clips: heating_of([(:monday, span("08:00-10:00"))]) })
-  expect cold_list(tab)[3]
+  expect shown_cold_list(tab)[3]
     == "On the timer, it starts at 9.6° and falls to 3.4°. It's below 9° for about 1 h."
 }
 
@@ -77,7 +73,7 @@ test "a booking that more heat would warm on the timer isn't called out of reach
   tab = open_hall(hall)
   expect tab.is_visible("1 cold booking") and tab.texts(css(".why")) == []
   tab.click("Warm up Yoga")
-  expect cold_list(tab) == ["Every booking is warm"]
+  expect shown_cold_list(tab) == ["Every booking is warm"]
 }
 
 test "a booking that only the timer's extra heat warms isn't listed" {
@@ -85,21 +81,12 @@ test "a booking that only the timer's extra heat warms isn't listed" {
   hall.clips = heating_of([(:monday, span("09:00-11:00")), (:friday, span("07:00-08:00"))])
   hall.timer.capacity = 2
   tab = open_hall(hall)
-  expect cold_list(tab) == ["Every booking is warm"]
+  expect shown_cold_list(tab) == ["Every booking is warm"]
   expect tab.is_visible(
     "The timer's extra heat warms 1 booking that your clips alone would leave cold."
   )
   go_to(tab, "Bookings")
   expect tab.texts(css("td .verdict")) == ["Warm"]
-}
-
-test "the weather changes who's cold, and an undo puts its slider back" {
-  tab = open_hall(simple_hall())
-  tab.type("Day temperature", "5")
-  tab.type("Night temperature", "5")
-  expect tab.is_visible("5° at night, 5° by day") and cold_list(tab) == ["Every booking is warm"]
-  tab.click("Undo")
-  expect tab.is_visible("0° at night, 5° by day") and tab.value("Night temperature") == "0"
 }
 
 test "the verdict says which rooms have no warm-up behind it" {
@@ -118,23 +105,4 @@ test "warming a booking up goes by its own room" {
   tab.click("Warm up Band")
   expect tab.texts(css(".settings dd"))
     == ["On 09:00, off 11:00", "Nothing to set", "On 18:00, off 20:00"]
-}
-
-test "one pull of the weather's slider is one step to undo" {
-  tab = open_hall(simple_hall())
-  slider = css(".weather [role=group]")
-  box = tab.bounding_box(slider)
-
-  // Both thumbs are at 0°, which is 15 of the slider's 35 degrees along, and each is 16px wide.
-  degree = (box.width - 32.0) / 35.0
-  tab.point_at(slider, 24.0 + 15.0 * degree, box.height / 2.0)
-  tab.pointer_down()
-  for along in [18.0, 21.0, 24.0] {
-    tab.point_at(slider, 24.0 + along * degree, box.height / 2.0)
-  }
-
-  tab.pointer_up()
-  expect tab.is_visible("0° at night, 9° by day")
-  tab.click("Undo")
-  expect tab.is_visible("0° at night, 0° by day") and tab.is_disabled("Undo")
 }
