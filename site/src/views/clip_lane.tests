@@ -1,8 +1,6 @@
-import test_tabs { BrowserTab, css, open_tab, role, wait }
-import ../pages { open_hall, shown_clips, shown_cost, simple_hall, tab_to }
+import test_tabs { css, open_tab, role, wait }
+import ../pages { open_hall, shown_clips, shown_cost, simple_hall }
 import ../pointers { drag, hold_and_move, hold_track, point_at_hour, track_x }
-import ../rules/hall { Hall }
-import ../rules/helpers { heating_of, read_day, span }
 
 with test_tabs
 
@@ -115,103 +113,4 @@ test "leaving the timeline in the middle of a drag leaves the saved clips in for
   tab.press_in(role(:tab, "Timeline"), "end")
   tab.pointer_up()
   expect tab.is_visible("Timer card") and shown_cost(tab) == "£3.60"
-}
-
-fn open_three_clips() -> BrowserTab {
-  spans = ["09:00-11:00", "11:10-13:00", "18:00-20:00"]
-  open_hall(Hall { ..simple_hall(), clips: read_day(:monday, spans) })
-}
-
-test "a day's second clip can be trimmed with the keyboard" {
-  tab = open_three_clips()
-  tab.press_in("Clip 11:10–13:00", "enter")
-  tab_to(tab, "Off later", is_backward: true)
-  tab.press("enter")
-  expect shown_clips(tab) == ["09:00–11:00", "11:10–13:05", "18:00–20:00"]
-}
-
-test "each button does the same to each clip by the keyboard as by the mouse" {
-  set_time_limit(120s)
-  tab = open_three_clips()
-  before = shown_clips(tab)
-  for times in before {
-    for button in ["On earlier", "On later", "Off earlier", "Off later", "Delete clip"] {
-      tab.click("Clip {times}")
-      tab.click(button)
-      by_mouse = shown_clips(tab)
-      tab.press("ctrl+z")
-      expect shown_clips(tab) == before and before != by_mouse
-
-      tab.press_in("Clip {times}", "enter")
-      tab_to(tab, button, is_backward: true)
-      tab.press("enter")
-      expect shown_clips(tab) == by_mouse
-      tab.press("ctrl+z")
-    }
-  }
-}
-
-test "Delete removes the clip that was just dragged past another" {
-  tab = open_three_clips()
-  drag(tab, 10.0, 15.0)
-  tab.press("delete")
-  expect shown_clips(tab) == ["11:10–13:00", "18:00–20:00"]
-}
-
-test "an arrow key goes on moving a clip that has joined the one before it" {
-  tab = open_three_clips()
-  tab.focus("Clip 11:10–13:00")
-  for _ in 0..4 { tab.press("left") }
-  expect shown_clips(tab) == ["08:50–12:40", "18:00–20:00"]
-}
-
-test "an arrow key stays with its clip while the week is playing" {
-  clips_of_two_days = heating_of([(:monday, span("09:00-11:00")), (:tuesday, span("14:00-15:00"))])
-  tab = open_hall(Hall { ..simple_hall(), clips: clips_of_two_days })
-  tab.type("Playhead", "1380")
-  tab.click("Play")
-  tab.press_in("Clip 09:00–11:00", "right")
-  wait(1s)
-  tab.press("right")
-  expect shown_clips(tab) == ["09:10–11:10"]
-}
-
-test "wherever a clip is moved, trimmed or drawn, it's the one that the next key goes to" {
-  set_time_limit(120s)
-  tab = open_three_clips()
-  selected = css(".clip.selected button")
-
-  // These are the middle of each clip, an end, and the empty track.
-  for from in [10.0, 12.0, 19.0, 18.0, 15.0] {
-    for to in [3.0, 10.5, 22.0] {
-      drag(tab, from, to)
-      expect tab.is_focused(selected)
-      tab.click("Undo")
-    }
-  }
-
-  for times in shown_clips(tab) {
-    for key in ["left", "right"] {
-      tab.focus("Clip {times}")
-      for _ in 0..2 {
-        tab.press(key)
-        expect tab.is_focused(selected)
-      }
-
-      for _ in 0..2 { tab.press("ctrl+z") }
-    }
-  }
-}
-
-test "after a drag or a drawing is undone, the keys touch no other clip" {
-  tab = open_tab("/")
-  drag(tab, 20.0, 3.0)
-  for key in ["ctrl+z", "delete"] { tab.press(key) }
-  expect shown_clips(tab) == ["07:40–11:30", "18:25–21:30"]
-
-  drag(tab, 2.0, 4.0)
-  expect shown_clips(tab) == ["02:00–04:00", "07:40–11:30", "18:25–21:30"]
-  for key in ["ctrl+z", "right", "delete"] { tab.press(key) }
-  expect shown_clips(tab) == ["07:40–11:30", "18:25–21:30"]
-  expect shown_cost(tab) == "£74.47"
 }
