@@ -108,12 +108,6 @@ pub fn tab_to(tab: BrowserTab, name: Str, is_backward: Bool = false) {
   panic("the keyboard didn't reach {name}")
 }
 
-pub fn click_beside_dialog(tab: BrowserTab) {
-  tab.point_at(role(:dialog), -50.0, 5.0)
-  tab.pointer_down()
-  tab.pointer_up()
-}
-
 // Leaves one step to undo and one to redo, and returns the hall as it's saved.
 pub fn make_history(tab: BrowserTab) -> Text? {
   for day in ["8", "9"] { tab.type("Day temperature", day) }

@@ -61,7 +61,7 @@ pub fn hall_with(bookings: List<Booking>) -> Hall {
   hall
 }
 
-// The hall of the owner's cases for cutting the waste, with its party on Saturday.
+// One brick room whose only booking is a party on Saturday, and whose clips follow the bookings.
 pub fn party_hall() -> Hall {
   party = Booking { name: "Party", day: :saturday, span: span("14:00-16:00"), wanted: 16.0 }
   room = Room { name: "Hall", radiators: 20.0, thermostat: 20.0, walls: :brick, bookings: [party] }

@@ -1,4 +1,4 @@
-// Judges the cut on drawn halls by the owner's words, with none of the search's own code.
+// Judges the cut on drawn halls by README.md's rules, with none of the search's own code.
 import random
 import ./cut { cut_waste }
 import ./draft { clips_of }

@@ -1,5 +1,5 @@
 import test_tabs { BrowserTab, css, open_tab, role, wait }
-import ../pages { click_beside_dialog, go_to, open_hall, shown_settings, simple_hall }
+import ../pages { go_to, open_hall, shown_settings, simple_hall }
 import ../rules/example
 import ../rules/hall { Hall }
 
@@ -140,21 +140,4 @@ test "any booking keeps the focus when it's saved, in any room" {
     tab.press_in("Save", "enter")
     expect tab.is_focused(button)
   }
-}
-
-test "a click beside a form leaves what has been typed in it" {
-  tab = open_bookings(simple_hall())
-  tab.click("Add a booking")
-  tab.type("Name", "Dance")
-  click_beside_dialog(tab)
-  expect tab.is_visible(role(:dialog)) and tab.value("Name") == "Dance"
-}
-
-test "a new booking's form outlasts a change of weather in another tab" {
-  tab = open_bookings(simple_hall())
-  tab.click("Add a booking")
-  tab.type("Name", "Dance")
-  open_tab("/").type("Day temperature", "5")
-  wait(1s)
-  expect tab.is_visible(role(:dialog)) and tab.value("Name") == "Dance"
 }

@@ -7,7 +7,7 @@ import ../rules/helpers { party_hall, read_clips, span }
 
 with test_tabs
 
-// The hall of the owner's cases, whose clips follow the bookings.
+// One room with a pre-school on three mornings, whose clips follow the bookings.
 fn preschool() -> Hall {
   var hall = party_hall()
   hall.rooms[0].bookings = [Day.monday, :tuesday, :thursday].map(day => {

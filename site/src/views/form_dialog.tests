@@ -1,5 +1,5 @@
 import test_tabs { BrowserTab, css, open_tab, role, wait }
-import ../pages { click_beside_dialog, go_to }
+import ../pages { go_to }
 
 with test_tabs
 
@@ -18,6 +18,12 @@ fn half_fill(form: Form) -> BrowserTab {
   tab.click(form.opener)
   tab.type(form.field, "12")
   tab
+}
+
+fn click_beside_dialog(tab: BrowserTab) {
+  tab.point_at(role(:dialog), -50.0, 5.0)
+  tab.pointer_down()
+  tab.pointer_up()
 }
 
 test "a form keeps what's typed in it until it's saved or canceled" {

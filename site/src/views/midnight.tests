@@ -1,24 +1,30 @@
-// The owner's cases of heat that runs through midnight, read back from the page.
+// Heat that runs through midnight, read back from the page.
 import test_tabs { BrowserTab, css }
 import ../pages { go_to, open_hall, show_day, shown_cost }
 import ../rules/example
 import ../rules/grouping { Blocks }
 import ../rules/hall { Booking, Hall, Room }
 import ../rules/helpers { dance, read_clips, span }
+import ../rules/schedule { Step }
 import ../rules/timer { Capacity, Timer }
 import ../rules/week { Day }
 
 with test_tabs
 
 // It's 1° by night and 7° by day, and fuel is 7p at 85%.
-fn open_case(clips: [(Day, Str)], capacity: Capacity, blocks: Blocks) -> BrowserTab {
+fn open_with(
+  clips: [(Day, Str)],
+  capacity: Capacity,
+  blocks: Blocks,
+  step: Step = :hour,
+) -> BrowserTab {
   service = Booking { name: "Service", day: :sunday, span: span("10:00-11:30"), wanted: 18.0 }
   open_hall(Hall {
     ..example.empty_hall(),
     rooms: [
       Room { name: "Hall", radiators: 20.0, thermostat: 20.0, walls: :brick, bookings: [service] },
     ],
-    timer: Timer { capacity, step: :hour, blocks },
+    timer: Timer { capacity, step, blocks },
     clips: read_clips(clips),
   })
 }
@@ -34,7 +40,7 @@ fn expect_settings(tab: BrowserTab, hours: Int, words: [Str]) {
 }
 
 test "a dance is heated for 6 hours, which leaves Sunday morning cold" {
-  tab = open_case(dance, 2, :any_days)
+  tab = open_with(dance, 2, :any_days, step: each(Step.hour, Step.quarter))
   expect_settings(tab, 6, [
     "Mon–Fri, Sun / Off 01:00",
     "Sat / On 19:00",
@@ -46,7 +52,7 @@ test "a dance is heated for 6 hours, which leaves Sunday morning cold" {
 }
 
 test "a dance on a timer of weekdays and a weekend uses a third switch time" {
-  tab = open_case(dance, 2, :five_and_two)
+  tab = open_with(dance, 2, :five_and_two)
   notes = [
     "The heat stays on through Saturday night.",
     "On Sunday night, the heat stays on until the next day's off at 00:00.",
@@ -70,7 +76,7 @@ test "Monday is heated from Sunday night, and Tuesday isn't, on the same setting
     (:sunday, "21:00-00:00"), (:monday, "00:00-12:00"), (:tuesday, "06:00-12:00"),
     (:wednesday, "06:00-12:00"), (:thursday, "06:00-12:00"),
   ]
-  tab = open_case(clips, 3, :days_in_a_row)
+  tab = open_with(clips, 3, :days_in_a_row)
   expect_settings(tab, 33, [
     "Mon–Thu / On 06:00, off 12:00",
     "Fri, Sat / Nothing to set",
@@ -88,7 +94,7 @@ test "Monday is heated from Sunday night, and Tuesday isn't, on the same setting
 }
 
 test "at 24:00 the playhead shows the heat as the next day begins with it" {
-  tab = open_case(
+  tab = open_with(
     [(:monday, "19:00-00:00"), (:sunday, "19:00-00:00"), (:monday, "00:00-01:00")],
     8,
     :any_days,
@@ -101,7 +107,8 @@ test "at 24:00 the playhead shows the heat as the next day begins with it" {
 }
 
 test "heat until 24:00 is ended by the next day's off" {
-  expect_settings(open_case([(:saturday, "19:00-00:00")], 2, :any_days), 5, [
+  tab = open_with([(:saturday, "19:00-00:00")], 2, :any_days, step: each(Step.hour, Step.quarter))
+  expect_settings(tab, 5, [
     "Mon–Fri, Sun / Off 00:00",
     "Sat / On 19:00",
     "On Saturday night, the heat stays on until the next day's off at 00:00.",
@@ -113,7 +120,7 @@ test "a day with nothing to set can be heated all day" {
     (:friday, "09:00-12:00"), (:friday, "18:00-00:00"), (:saturday, "00:00-00:00"),
     (:sunday, "00:00-10:00"),
   ]
-  expect_settings(open_case(clips, 4, :days_in_a_row), 43, [
+  expect_settings(open_with(clips, 4, :days_in_a_row), 43, [
     "Mon–Thu / Nothing to set",
     "Fri / On 09:00, off 12:00 / On 18:00",
     "Sat / Nothing to set",
@@ -124,7 +131,7 @@ test "a day with nothing to set can be heated all day" {
 
 test "the timer can come on at the last step of a day that has no clip" {
   clips = Day.all[..5].map(day => (day, if day == :monday { "02:00-12:00" } else { "09:00-12:00" }))
-  expect_settings(open_case(clips, 3, :five_and_two), 49, [
+  expect_settings(open_with(clips, 3, :five_and_two), 49, [
     "Mon–Fri / On 09:00, off 12:00",
     "Sat, Sun / On 23:00",
     "The heat stays on through Saturday night and Sunday night.",
@@ -132,13 +139,13 @@ test "the timer can come on at the last step of a day that has no clip" {
 }
 
 test "a week with no clips has nothing to set" {
-  tab = open_case([], each(2, 20), each(Blocks.all))
+  tab = open_with([], each(2, 20), each(Blocks.all))
   expect_settings(tab, 0, ["Every day / Nothing to set"])
   expect shown_cost(tab) == "£0.00"
 }
 
 test "a week that's full of clips has a single on" {
-  tab = open_case(Day.all.map(day => (day, "00:00-00:00")), 2, each(Blocks.all))
+  tab = open_with(Day.all.map(day => (day, "00:00-00:00")), 2, each(Blocks.all))
   expect_settings(tab, 168, ["Every day / On 00:00", "The heat stays on through every night."])
   expect tab.texts(css(".switch-times")) == ["1 of 2 switch times"]
 }

@@ -47,23 +47,6 @@ test "the card follows each of the timer's limits" {
   expect tab.attribute(css(".dial:first-child .set"), "stroke-dashoffset") == "-540"
 }
 
-test "a dance that runs past midnight takes one on and one off" {
-  var hall = Hall { ..simple_hall(), clips: read_clips(dance) }
-  hall.timer.capacity = 2
-  tab = open_hall(hall)
-  go_to(tab, "Timer")
-  expect tab.has_text(css(".cost"), "On for 6 h,")
-  expect dial_captions(tab) == ["Mon–Fri, Sun", "Off 01:00", "Sat", "On 19:00"]
-}
-
-test "a clip that ends at 24:00 is ended by an off at 00:00" {
-  var hall = Hall { ..simple_hall(), clips: heating_of([(:saturday, span("19:00-00:00"))]) }
-  hall.timer.capacity = 2
-  tab = open_hall(hall)
-  go_to(tab, "Timer")
-  expect dial_captions(tab) == ["Mon–Fri, Sun", "Off 00:00", "Sat", "On 19:00"]
-}
-
 test "each size of timer is costed, and can be chosen" {
   // Two switch times heat three days for 6 hours each, four heat for 6 in all, and six for 5.
   tab = open_timer()
