@@ -1,6 +1,9 @@
 import json
 import test_tabs { css, open_tab }
-import ./pages { go_to, open_hall, open_saved, settings_and_cost, simple_hall }
+import ./pages {
+  cut, cut_status, dial_captions, go_to, open_hall, open_saved, settings_and_cost, shown_clips,
+  shown_cost, simple_hall,
+}
 import ./pointers { track }
 
 with test_tabs
@@ -12,6 +15,33 @@ test "a first visit shows the example, with one booking to put right" {
   expect tab.is_visible("Every booking is warm") and tab.count(css(".visitors.shivering")) == 0
 }
 
+test "README.md's example runs as it's shown" {
+  tab = open_tab("/")
+  expect shown_clips(tab) == ["07:40–11:30", "18:25–21:30"] and shown_cost(tab) == "£74.47"
+  tab.click("Warm up Toddler group")
+  expect shown_clips(tab)[0] == "05:45–11:30" and shown_cost(tab) == "£76.12"
+  expect tab.is_visible("Every booking is warm")
+
+  cut(tab)
+  expect cut_status(tab) == "Saved £2.70 a week, from £76.12 to £73.42"
+  expect tab.is_visible("Every booking is warm")
+
+  go_to(tab, "Timer")
+  expect tab.is_visible("8 of 8 switch times")
+  expect dial_captions(tab) == [
+    "Mon",
+    "On 06:00, off 21:30",
+    "Tue, Thu",
+    "On 17:00, off 21:30",
+    "Wed, Fri",
+    "On 08:15, off 14:00",
+    "Sat",
+    "On 12:30, off 23:00",
+    "Sun",
+    "Nothing to set",
+  ]
+}
+
 test "an empty hall starts at its rooms, needs no heat, and can be undone" {
   tab = open_tab("/")
   tab.click("Start your own")
@@ -19,7 +49,7 @@ test "an empty hall starts at its rooms, needs no heat, and can be undone" {
   expect tab.is_visible("Rooms and warm-ups") and tab.is_visible("No bookings yet")
   expect settings_and_cost(tab) == "Every day / Nothing to set / £0.00"
   go_to(tab, "Timer")
-  expect tab.texts(css("figcaption > *")) == ["Every day", "Nothing to set"]
+  expect dial_captions(tab) == ["Every day", "Nothing to set"]
   go_to(tab, "Timeline")
   expect tab.is_checked("Clips follow the bookings")
   tab.click("Undo")

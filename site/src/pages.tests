@@ -1,6 +1,6 @@
 // What the page tests share: halls to open, and ways to work the page and read it back.
 import json
-import test_tabs { BrowserTab, css, open_blank_tab, role }
+import test_tabs { BrowserTab, becomes_true, css, open_blank_tab, role }
 import ./rules/hall { Booking, Hall, Room, Weather }
 import ./rules/helpers { hall_with, heating_of, span }
 import ./rules/warm_ups { WarmUp }
@@ -96,6 +96,9 @@ pub fn shown_cold_list(tab: BrowserTab) -> List<Text> {
   tab.texts(css(".cold-list :is(h2, strong, small, li > p + p, .why)"))
 }
 
+// The settings on the Timer screen's card.
+pub fn dial_captions(tab: BrowserTab) -> List<Text> { tab.texts(css("figcaption > *")) }
+
 pub fn booking_names(tab: BrowserTab) -> List<Text> { tab.texts(css("tbody td:first-child")) }
 
 // Moves the focus by Tab, or by Shift+Tab, until it's on the control that has this name.
@@ -123,4 +126,36 @@ pub fn expect_same_history(tab: BrowserTab) {
   expect shown_weather(tab) == "1 to 9" and tab.is_disabled("Redo")
   for _ in 0..2 { tab.click("Undo") }
   expect shown_weather(tab) == "1 to 7" and tab.is_disabled("Undo")
+}
+
+pub fn cut_status(tab: BrowserTab) -> Text { tab.texts(css(".savings [role=status]")).join("") }
+
+pub fn cut(tab: BrowserTab) {
+  tab.click("Cut the waste")
+  expect becomes_true(10s, () => cut_status(tab) != "Looking for waste…")
+}
+
+pub fn tick_days(tab: BrowserTab, from: Str, days: [Str]) {
+  show_day(tab, from)
+  tab.click("Copy day")
+  for day in days { tab.click(role(:checkbox, day)) }
+}
+
+pub fn copy_to(tab: BrowserTab, from: Str, days: [Str]) {
+  tick_days(tab, from, days)
+  tab.click("Copy")
+}
+
+pub fn copy_status(tab: BrowserTab) -> Text { tab.texts(css(".copied p")).join("") }
+
+pub const price_field = "Price (pence a kWh)"
+
+pub fn give_price(tab: BrowserTab, text: Str) {
+  tab.type(price_field, text)
+  tab.press("enter")
+}
+
+pub fn is_price_refused(tab: BrowserTab) -> Bool {
+  tab.texts(css(".fuel [role=alert]"))
+    .has("That wasn't saved. Give from 0 to 200 pence, with up to four decimals.")
 }

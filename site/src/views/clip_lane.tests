@@ -1,6 +1,6 @@
 import test_tabs { css, open_tab, role, wait }
-import ../pages { open_hall, shown_clips, shown_cost, simple_hall }
-import ../pointers { drag, hold_and_move, hold_track, point_at_hour, track_x }
+import ../pages { open_hall, selected_clips, shown_clips, shown_cost, simple_hall }
+import ../pointers { drag, hold_and_move, hold_track, point_at_hour, track, track_x }
 
 with test_tabs
 
@@ -64,6 +64,24 @@ test "a finger that's taken over by the browser changes nothing" {
   expect shown_clips(tab) == ["09:00–11:00"]
 }
 
+test "the right button does nothing on the track, and leaves no clip held for the next drag" {
+  tab = open_tab("/")
+  tab.click("Clip 07:40–11:30")
+
+  // A test can't hold the right button down, so it clicks and then moves on.
+  for (from, to) in [(20.0, 21.0), (2.0, 4.0), (20.0, 21.0)] {
+    point_at_hour(tab, from)
+    tab.right_click(track())
+    point_at_hour(tab, to)
+  }
+
+  expect shown_clips(tab) == ["07:40–11:30", "18:25–21:30"] and tab.is_disabled("Undo")
+  expect selected_clips(tab) == ["07:40–11:30"]
+  drag(tab, 14.0, 15.0)
+  expect shown_clips(tab) == ["07:40–11:30", "14:00–15:00", "18:25–21:30"]
+  expect shown_cost(tab) == "£74.47"
+}
+
 test "clips can be added, nudged and deleted without dragging" {
   tab = open_hall(simple_hall())
   tab.type("Playhead", "1440")
@@ -113,4 +131,14 @@ test "leaving the timeline in the middle of a drag leaves the saved clips in for
   tab.press_in(role(:tab, "Timeline"), "end")
   tab.pointer_up()
   expect tab.is_visible("Timer card") and shown_cost(tab) == "£3.60"
+}
+
+test "a press that began before the timeline was left is forgotten when it's shown again" {
+  tab = open_hall(simple_hall())
+  hold_and_move(tab, 9.0, 5.0)
+  tab.press_in(role(:tab, "Timeline"), "end")
+  tab.press("home")
+  point_at_hour(tab, 4.0)
+  tab.pointer_up()
+  expect shown_clips(tab) == ["09:00–11:00"] and tab.is_focused(role(:tab, "Timeline"))
 }

@@ -1,6 +1,7 @@
 import test_tabs { BrowserTab, css, open_tab, role, wait }
 import ../pages {
-  clips_on, open_hall, save_elsewhere, show_day, shown_cost, shown_settings, tab_to,
+  clips_on, copy_status, copy_to, open_hall, save_elsewhere, show_day, shown_cost, shown_settings,
+  tab_to, tick_days,
 }
 import ../rules/hall { Booking, Hall }
 import ../rules/helpers { party_hall, read_clips, span }
@@ -21,19 +22,6 @@ fn open_with(clips: [(Day, Str)], locked: [(Day, Str)] = []) -> BrowserTab {
   open_hall(Hall { ..preschool(), clips: read_clips(clips), locked: read_clips(locked) })
 }
 
-fn tick(tab: BrowserTab, from: Str, days: [Str]) {
-  show_day(tab, from)
-  tab.click("Copy day")
-  for day in days { tab.click(role(:checkbox, day)) }
-}
-
-fn copy_to(tab: BrowserTab, from: Str, days: [Str]) {
-  tick(tab, from, days)
-  tab.click("Copy")
-}
-
-fn status(tab: BrowserTab) -> Text { tab.texts(css(".copied p")).join("") }
-
 // Each cold booking's day and its temperature at the start, as in "Mon 15.6".
 fn cold(tab: BrowserTab) -> List<Text> {
   tab.texts(css(".cold-list li")).map(entry => {
@@ -49,14 +37,14 @@ test "a copy heats the ticked days, a second changes nothing, and one undo takes
   expect shown_settings(tab)
     == "Mon, Tue, Thu / On 05:00, off 12:00 / Wed, Fri–Sun / Nothing to set"
   expect shown_cost(tab) == "£34.50" and cold(tab) == ["Mon 15.6"]
-  expect status(tab) == "Copied Monday to Tue, Thu."
+  expect copy_status(tab) == "Copied Monday to Tue, Thu."
   expect tab.texts(css(".moment strong")) == ["Monday 09:30"]
 
   copy_to(tab, "Mon", ["Tue", "Thu"])
-  expect status(tab) == "Copying Monday to Tue, Thu changes nothing."
+  expect copy_status(tab) == "Copying Monday to Tue, Thu changes nothing."
     and shown_cost(tab) == "£34.50"
   tab.click("Undo")
-  expect shown_cost(tab) == "£11.53" and status(tab) == "" and tab.is_disabled("Undo")
+  expect shown_cost(tab) == "£11.53" and copy_status(tab) == "" and tab.is_disabled("Undo")
   expect Day.all.flat_map(day => clips_on(tab, day.short)) == ["05:00–12:00"]
 }
 
@@ -95,7 +83,7 @@ test "the keyboard copies a locked clip to all six other days, and the copies ar
     tab.press("enter")
   }
 
-  expect status(tab) == "Copied Sunday to Mon, Tue, Wed, Thu, Fri, Sat."
+  expect copy_status(tab) == "Copied Sunday to Mon, Tue, Wed, Thu, Fri, Sat."
   expect tab.is_focused("Copy day")
   tab.reload()
   for day in Day.all { expect clips_on(tab, day.short) == ["03:00–04:00, locked"] }
@@ -104,7 +92,7 @@ test "the keyboard copies a locked clip to all six other days, and the copies ar
 
 test "copying a day with no clips clears another" {
   tab = open_with([Day.monday, :tuesday, :thursday].map(day => (day, "05:00-12:00"[..])))
-  tick(tab, "Wed", ["Thu"])
+  tick_days(tab, "Wed", ["Thu"])
   expect tab.has_text(role(:dialog), "Wednesday has no clips, so this clears")
   tab.click("Copy")
   expect clips_on(tab, "Thu").is_empty()
@@ -129,7 +117,7 @@ test "a copy needs a day, and canceling it changes nothing" {
   tab.press_in(role(:checkbox, "Fri"), "space")
   expect tab.is_enabled("Copy")
   if each(true, false) { tab.press("escape") } else { tab.click("Cancel") }
-  expect not tab.is_visible(role(:dialog)) and status(tab) == ""
+  expect not tab.is_visible(role(:dialog)) and copy_status(tab) == ""
   expect tab.is_checked("Clips follow the bookings") and tab.is_disabled("Undo")
   tab.click("Copy day")
   expect Day.all[1..].all(day => not tab.is_checked(role(:checkbox, day.short)))
@@ -138,7 +126,7 @@ test "a copy needs a day, and canceling it changes nothing" {
 test "the button, the question and what was copied stay out of print" {
   tab = open_with([(:monday, "05:00-12:00")])
   copy_to(tab, "Mon", ["Tue"])
-  tick(tab, "Mon", ["Thu"])
+  tick_days(tab, "Mon", ["Thu"])
   shown = [css("button", text: "Copy day"), css(".copied p"), css("dialog")]
   expect shown.all(target => tab.is_visible(target))
   tab.set_printing(true)
@@ -146,7 +134,7 @@ test "the button, the question and what was copied stay out of print" {
 
   tab.set_printing(false)
   tab.click("Copy")
-  expect status(tab) == "Copied Monday to Thu." and tab.is_focused("Copy day")
+  expect copy_status(tab) == "Copied Monday to Thu." and tab.is_focused("Copy day")
 }
 
 test "a copy can be made by touch on a phone, and nothing overlaps" {
@@ -161,7 +149,7 @@ test "a copy can be made by touch on a phone, and nothing overlaps" {
   expect box.x >= 0.0 and box.x + box.width <= F64(width)
   expect not tab.overflows_horizontally(role(:dialog))
   for button in ["Tick all six", "Copy"] { tab.tap(button) }
-  expect status(tab) == "Copied Wednesday to Mon, Tue, Thu, Fri, Sat, Sun."
+  expect copy_status(tab) == "Copied Wednesday to Mon, Tue, Thu, Fri, Sat, Sun."
   expect not tab.overflows_horizontally(css("html"))
 }
 
@@ -170,7 +158,8 @@ test "a ticked day keeps its locked clips, and the page says so" {
     (:monday, "02:00-03:00"), (:tuesday, "06:00-07:00"), (:thursday, "03:00-04:00"),
   ])
   copy_to(tab, "Mon", ["Tue", "Wed", "Thu"])
-  expect status(tab) == "Copied Monday to Tue, Wed, Thu. The locked clips on Tue, Thu were kept."
+  expect copy_status(tab)
+    == "Copied Monday to Tue, Wed, Thu. The locked clips on Tue, Thu were kept."
   expect clips_on(tab, "Tue")
     == ["02:00–03:00, locked", "05:00–06:00", "06:00–07:00, locked", "07:00–12:00"]
   expect clips_on(tab, "Thu") == ["02:00–04:00, locked", "05:00–12:00"]
@@ -183,7 +172,7 @@ test "a ticked day keeps its locked clips, and the page says so" {
 test "a day with only a locked clip isn't cleared, and the clips still follow the bookings" {
   tab = open_hall(Hall { ..preschool(), locked: read_clips([(:sunday, "03:00-04:00")]) })
   copy_to(tab, "Fri", ["Sat", "Sun"])
-  expect status(tab)
+  expect copy_status(tab)
     == "Copying Friday to Sat, Sun changes nothing. The locked clips on Sun were kept."
   expect clips_on(tab, "Sun") == ["03:00–04:00, locked"]
   expect tab.is_checked("Clips follow the bookings") and tab.is_disabled("Undo")
@@ -202,29 +191,29 @@ test "asking pauses the playhead, so midnight doesn't change the day that's copi
   tab = open_with([(:monday, "05:00-12:00")])
   tab.type("Playhead", "1380")
   tab.click("Play")
-  tick(tab, "Mon", ["Thu"])
+  tick_days(tab, "Mon", ["Thu"])
   wait(2s)
   tab.click("Copy")
-  expect status(tab) == "Copied Monday to Thu." and tab.is_visible("Play")
+  expect copy_status(tab) == "Copied Monday to Thu." and tab.is_visible("Play")
   expect tab.has_text(css(".moment strong"), "Monday 23:")
 }
 
 test "what was copied shows until the next change, and doesn't come back" {
   tab = open_with([(:monday, "05:00-12:00")])
   copy_to(tab, "Mon", ["Tue"])
-  tick(tab, "Wed", ["Tue"])
+  tick_days(tab, "Wed", ["Tue"])
   tab.click("Cancel")
   for screen in ["Timer", "Timeline"] { tab.click(role(:tab, screen)) }
-  expect status(tab) == "Copied Monday to Tue."
+  expect copy_status(tab) == "Copied Monday to Tue."
   tab.type("Day temperature", "8")
-  expect status(tab) == ""
+  expect copy_status(tab) == ""
   tab.click("Undo")
-  expect status(tab) == ""
+  expect copy_status(tab) == ""
 }
 
 test "a copy goes by the clips and locks that another tab has changed while it was asking" {
   tab = open_with([(:monday, "05:00-12:00"), (:tuesday, "18:00-21:00")])
-  tick(tab, "Mon", ["Tue"])
+  tick_days(tab, "Mon", ["Tue"])
   other = open_tab("/")
   other.press_in("Clip 05:00–12:00", "right")
   show_day(other, "Tue")
@@ -238,11 +227,12 @@ test "a copy goes by the clips and locks that another tab has changed while it w
 
 test "a copy that a missed change stopped keeps its ticks, and can be made again" {
   tab = open_with([(:monday, "05:00-12:00")])
-  tick(tab, "Mon", ["Tue"])
+  tick_days(tab, "Mon", ["Tue"])
   newer = Hall { ..preschool(), clips: read_clips([(:monday, "06:00-12:00")]) }
   save_elsewhere(tab, newer, is_heard: false)
   tab.click("Copy")
-  expect tab.has_text(css("dialog .alert"), "so your last change wasn't made") and status(tab) == ""
+  expect tab.has_text(css("dialog .alert"), "so your last change wasn't made")
+    and copy_status(tab) == ""
   tab.click("Copy")
   expect clips_on(tab, "Tue") == ["06:00–12:00"]
 }

@@ -1,6 +1,9 @@
 import test_tabs { BrowserTab, css, open_tab, wait }
-import ../pages { clips_on, open_hall, settings_and_cost, show_day, shown_settings, tab_to }
+import ../pages {
+  clips_on, open_hall, settings_and_cost, show_day, shown_clips, shown_cost, shown_settings, tab_to,
+}
 import ../pointers { drag, hold_track, track_x }
+import ../rules/example
 import ../rules/hall { Hall }
 import ../rules/helpers { party_hall, read_day }
 
@@ -104,6 +107,21 @@ test "the drafted clips go around a locked one, and are joined to it when it's u
   tab.click("Unlock clip")
   expect clips_on(tab, "Sat") == ["09:50–16:00"] and settings_and_cost(tab) == before
   expect not tab.is_checked("Clips follow the bookings")
+}
+
+test "a saved hall opens alike whether or not its clips have the locked heat" {
+  saved: List<Str> = each(["04:00-12:00"], ["04:00-06:00", "09:00-12:00"])
+  tab = open_hall(Hall {
+    ..example.village_hall,
+    clips: read_day(:monday, saved),
+    locked: read_day(:monday, ["06:00-09:00"]),
+  })
+
+  expect shown_clips(tab) == ["04:00–06:00", "06:00–09:00, locked", "09:00–12:00"]
+  expect shown_cost(tab) == "£15.03"
+  tab.click("Clip 06:00–09:00, locked")
+  tab.click("Unlock clip")
+  expect shown_clips(tab) == ["04:00–12:00"] and shown_cost(tab) == "£15.03"
 }
 
 test "a clip that another tab locks in the middle of a drag stays where it was" {

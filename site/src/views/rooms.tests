@@ -1,6 +1,9 @@
 import json
 import test_tabs { BrowserTab, css, open_blank_tab, open_tab }
-import ../pages { go_to, open_hall, open_saved, shown_cost, simple_hall, stored_text }
+import ../pages {
+  give_price, go_to, is_price_refused, open_hall, open_saved, price_field, shown_cost, simple_hall,
+  stored_text,
+}
 
 with test_tabs
 
@@ -102,26 +105,14 @@ test "removing a room takes its bookings, and leaves the others in their own roo
 
 test "the cost follows the fuel, and a price that isn't one changes nothing" {
   tab = open_rooms()
-  tab.type("Price (pence a kWh)", "12.5")
+  tab.type(price_field, "12.5")
   tab.type("Boiler efficiency (%)", "90")
   tab.press("enter")
   expect shown_cost(tab) == "£5.00"
   tab.type("Boiler efficiency (%)", "0")
-  tab.type("Price (pence a kWh)", "")
+  tab.type(price_field, "")
   tab.press("enter")
   expect shown_cost(tab) == "£5.00"
-}
-
-const price = "Price (pence a kWh)"
-
-fn give_price(tab: BrowserTab, text: Str) {
-  tab.type(price, text)
-  tab.press("enter")
-}
-
-fn is_refused(tab: BrowserTab) -> Bool {
-  tab.texts(css(".fuel [role=alert]"))
-    .has("That wasn't saved. Give from 0 to 200 pence, with up to four decimals.")
 }
 
 test "a price can have four decimals, and a refusal says what's allowed" {
@@ -131,20 +122,22 @@ test "a price can have four decimals, and a refusal says what's allowed" {
   expect shown_cost(tab) == "£66.96"
   tab.reload()
   go_to(tab, "Rooms")
-  expect tab.value(price) == "6.294"
+  expect tab.value(price_field) == "6.294"
 
   for (text, cost) in [("6.29", "£66.92"), ("6.2945", "£66.96")] {
     give_price(tab, text)
-    expect shown_cost(tab) == cost and not is_refused(tab)
+    expect shown_cost(tab) == cost and not is_price_refused(tab)
   }
 
   for text in ["6.29451", "250", "abc"] {
     give_price(tab, text)
-    expect is_refused(tab) and tab.value(price) == "6.2945" and shown_cost(tab) == "£66.96"
+    expect is_price_refused(tab)
+      and tab.value(price_field) == "6.2945"
+      and shown_cost(tab) == "£66.96"
   }
 
   tab.click("Undo")
-  expect tab.value(price) == "6.29" and not is_refused(tab)
+  expect tab.value(price_field) == "6.29" and not is_price_refused(tab)
 }
 
 type TenThousandths = Int where 0 <= it <= 2_000_000
@@ -156,7 +149,7 @@ test "any allowed price is kept, and is billed to the nearest penny" (units: Ten
   give_price(tab, four_decimals(units))
   tab.reload()
   go_to(tab, "Rooms")
-  expect tab.value(price) == four_decimals(units).trim_suffix("0").trim_suffix("0")
+  expect tab.value(price_field) == four_decimals(units).trim_suffix("0").trim_suffix("0")
 
   // The simple hall uses 36 kWh.
   pence = shown_cost(tab).trim_prefix("£").replace(".", "").to_int() else panic("no cost")
@@ -169,15 +162,15 @@ test "a price is taken just if it's from 0 to 200, with up to four decimals" {
     ("0.0000", "0.00"), ("0.0001", "0.0001"), (" .5 ", "0.50"), ("200", "200.00"),
   ] {
     give_price(tab, text)
-    expect tab.value(price) == shown and not is_refused(tab)
+    expect tab.value(price_field) == shown and not is_price_refused(tab)
   }
 
   before = stored_text(tab)
   for text in ["200.0001", "-0.0001", "0.00001", "", "6.2.9", "1,000", "7p", "9".repeat(40)] {
     give_price(tab, text)
-    expect is_refused(tab) and stored_text(tab) == before
+    expect is_price_refused(tab) and stored_text(tab) == before
     give_price(tab, "200")
-    expect not is_refused(tab)
+    expect not is_price_refused(tab)
   }
 }
 
@@ -196,5 +189,5 @@ test "a hall that was saved with two decimals opens with the same price and cost
   expect saved_text.contains(fuel)
   tab = open_saved(saved_text.replace(fuel, `"fuel":{"price":6.29,`))
   go_to(tab, "Rooms")
-  expect tab.value(price) == "6.29" and shown_cost(tab) == "£2.26"
+  expect tab.value(price_field) == "6.29" and shown_cost(tab) == "£2.26"
 }

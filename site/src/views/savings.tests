@@ -1,8 +1,8 @@
 import json
-import test_tabs { BrowserTab, becomes_true, css, open_tab, wait }
+import test_tabs { css, open_tab, wait }
 import ../pages {
-  clips_on, go_to, open_hall, open_saved, save_elsewhere, settings_and_cost, show_day, shown_cost,
-  stored_text,
+  clips_on, cut, cut_status, go_to, open_hall, open_saved, save_elsewhere, settings_and_cost,
+  show_day, shown_cost, stored_text,
 }
 import ../rules/hall { Hall }
 import ../rules/helpers { heating_of, party_hall, span }
@@ -49,25 +49,18 @@ test "a hall that was saved before there was a choice has half a degree in hand"
   expect shown_cost(tab) == "£10.29"
 }
 
-fn cut(tab: BrowserTab) {
-  tab.click("Cut the waste")
-  expect becomes_true(10s, () => status(tab) != "Looking for waste…")
-}
-
-fn status(tab: BrowserTab) -> Text { tab.texts(css(".savings [role=status]")).join("") }
-
 test "a cut says what it saved, a second finds nothing, and one undo takes it back" {
   tab = open_hall(party_with("06:00-20:00"))
   cut(tab)
   expect settings_and_cost(tab)
     == "Mon–Fri, Sun / Nothing to set / Sat / On 09:45, off 16:00 / £10.29"
-  expect status(tab) == "Saved £10.78 a week, from £21.07 to £10.29"
+  expect cut_status(tab) == "Saved £10.78 a week, from £21.07 to £10.29"
   expect not tab.is_checked("Clips follow the bookings") and tab.is_focused("Cut the waste")
   cut(tab)
-  expect status(tab) == "Nothing to cut"
+  expect cut_status(tab) == "Nothing to cut"
   tab.click("Undo")
   expect clips_on(tab, "Sat") == ["06:00–20:00"] and settings_and_cost(tab).ends_with("£21.07")
-  expect status(tab) == "" and tab.is_disabled("Undo")
+  expect cut_status(tab) == "" and tab.is_disabled("Undo")
 
   for (in_hand, settings) in [
     ("0", "10:15, off 16:00 / £9.47"),
@@ -83,7 +76,7 @@ test "a cut says what it saved, a second finds nothing, and one undo takes it ba
 test "a cold booking is as cold after a cut, and can be warmed beside its locked clip" {
   tab = open_hall(party_with("13:00-20:00"))
   cut(tab)
-  expect status(tab) == "Saved £6.59 a week, from £11.53 to £4.94"
+  expect cut_status(tab) == "Saved £6.59 a week, from £11.53 to £4.94"
   expect tab.has_text(css(".cold-list"), "starts at 11.5°")
   expect clips_on(tab, "Sat") == ["13:00–16:00"]
   tab.click("Clip 13:00–16:00")
@@ -103,7 +96,7 @@ test "a cut leaves a locked clip, and takes away one like it that isn't" {
   tab.click("Clip 03:00–04:00")
   tab.click("Lock clip")
   cut(tab)
-  expect status(tab) == "Saved £12.36 a week, from £24.30 to £11.94"
+  expect cut_status(tab) == "Saved £12.36 a week, from £24.30 to £11.94"
   expect settings_and_cost(tab).contains("Wed / On 03:00, off 04:00 / Sat / On 09:45, off 16:00")
   tab.reload()
   expect clips_on(tab, "Wed") == ["03:00–04:00, locked"] and clips_on(tab, "Thu").is_empty()
@@ -112,7 +105,7 @@ test "a cut leaves a locked clip, and takes away one like it that isn't" {
 test "with nothing to cut, the clips still follow the bookings and there's nothing to undo" {
   tab = open_hall(party_hall())
   cut(tab)
-  expect status(tab) == "Nothing to cut"
+  expect cut_status(tab) == "Nothing to cut"
   expect tab.is_checked("Clips follow the bookings") and tab.is_disabled("Undo")
 }
 
@@ -122,16 +115,16 @@ test "the saving shows on both screens until the next change, and doesn't come b
   cut(tab)
   go_to(tab, "Timeline")
   tab.type("Playhead", "600")
-  expect status(tab).starts_with("Saved £10.78")
+  expect cut_status(tab).starts_with("Saved £10.78")
   tab.type("Day temperature", "8")
-  expect status(tab) == ""
+  expect cut_status(tab) == ""
   tab.click("Undo")
-  expect status(tab) == ""
+  expect cut_status(tab) == ""
 
   cut(tab)
   open_tab("/").type("Day temperature", "9")
   wait(1s)
-  expect status(tab) == ""
+  expect cut_status(tab) == ""
 }
 
 test "the printed card has no button, and doesn't say what was saved" {
@@ -148,10 +141,10 @@ test "the printed card has no button, and doesn't say what was saved" {
 test "a cut shows that it's working, and doesn't wipe out a change that's made meanwhile" {
   tab = open_hall(party_with("06:00-20:00"))
   tab.click("Cut the waste")
-  expect status(tab) == "Looking for waste…"
+  expect cut_status(tab) == "Looking for waste…"
   tab.type("Degrees in hand", "2")
   wait(1s)
-  expect status(tab) == "The hall changed meanwhile, so nothing was cut. Try it again."
+  expect cut_status(tab) == "The hall changed meanwhile, so nothing was cut. Try it again."
   expect clips_on(tab, "Sat") == ["06:00–20:00"] and tab.value("Degrees in hand") == "two"
 }
 
@@ -160,6 +153,6 @@ test "a cut doesn't save over a change that its tab has missed" {
   newer = party_with("05:00-20:00")
   save_elsewhere(tab, newer, is_heard: false)
   cut(tab)
-  expect stored_text(tab) == json.encode(newer) and status(tab) == ""
+  expect stored_text(tab) == json.encode(newer) and cut_status(tab) == ""
   expect tab.has_text(css("main > .alert"), "so your last change wasn't made")
 }

@@ -1,10 +1,10 @@
 // On a phone, a swipe scrolls the page and changes nothing, whichever control it starts on.
 import test_tabs { css }
 import ../pages {
-  expect_same_history, go_to, make_history, open_phone, selected_clips, shown_clips, shown_weather,
-  stored_text,
+  expect_same_history, go_to, make_history, open_phone, selected_clips, shown_clips, shown_cost,
+  shown_weather, stored_text,
 }
-import ../pointers { scroll_to, swipe, track, track_x, weather_slider }
+import ../pointers { press_track, scroll_to, swipe, track, track_x, weather_slider }
 
 with test_tabs
 
@@ -17,6 +17,18 @@ test "a swipe up from the clips' track scrolls, and a sideways one moves a clip"
 
   expect swipe(tab, track(), track_x(tab, 20.0), track_x(tab, 1.0), 0.0) == 0.0
   expect shown_clips(tab) == ["07:40–11:30", "19:25–22:30"]
+}
+
+test "the way that a finger sets off from a clip decides whether it scrolls or drags" {
+  tab = open_phone()
+  press_track(tab, :finger, 20.0, [(0.0, -20.0), (-120.0, -20.0)])
+  expect shown_clips(tab) == ["07:40–11:30", "18:25–21:30"] and selected_clips(tab).is_empty()
+  expect tab.is_disabled("Undo")
+
+  before = tab.bounding_box(track()).y
+  press_track(tab, :finger, 20.0, [(20.0, 0.0), (track_x(tab, 2.0), -80.0)])
+  expect tab.bounding_box(track()).y == before
+  expect shown_clips(tab) == ["07:40–11:30", "20:25–23:30"] and shown_cost(tab) == "£77.71"
 }
 
 test "a swipe from any control of any screen scrolls, and leaves the hall, undo and redo" {

@@ -1,5 +1,5 @@
 import test_tabs { BrowserTab, css }
-import ../pages { booking_names, go_to, open_hall, shown_cost, simple_hall }
+import ../pages { booking_names, dial_captions, go_to, open_hall, shown_cost, simple_hall }
 import ../rules/draft { draft }
 import ../rules/hall { Hall, Weather }
 import ../rules/helpers { dance, days_of, heating_of, read_clips, run_timer, span, varied_hall }
@@ -19,8 +19,6 @@ fn open_timer() -> BrowserTab {
   go_to(tab, "Timer")
   tab
 }
-
-fn dial_captions(tab: BrowserTab) -> List<Text> { tab.texts(css("figcaption > *")) }
 
 test "the card follows each of the timer's limits" {
   tab = open_timer()

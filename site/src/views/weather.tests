@@ -50,6 +50,17 @@ test "a swipe up from the slider's line leaves the weather, and a tap there sets
   expect shown_weather(tab) == "1 to 17" and shown_cost(tab) == "£49.29"
 }
 
+test "a finger that sets off upward leaves the weather, however far sideways it then goes" {
+  tab = open_phone()
+  slider = weather_slider()
+  x = 329.0 - tab.bounding_box(slider).x
+  tab.finger_down(slider, x, 8.0)
+  tab.finger_move(slider, x, -12.0)
+  tab.finger_move(slider, x - 129.0, -12.0)
+  tab.finger_up()
+  expect shown_weather(tab) == "1 to 7" and tab.is_disabled("Undo")
+}
+
 test "after a swipe, the slider follows the keys, and a sideways finger as one step to undo" {
   tab = open_phone()
   _ = swipe(tab, weather_slider(), 300.0, 0.0, -40.0)
