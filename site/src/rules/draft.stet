@@ -12,7 +12,8 @@ import ./week { Span, day_minutes, tick_at, tick_minutes }
 pub const longest_lead_hours = 12
 const longest_lead = longest_lead_hours * 60
 
-// All the heat that the hall's clips ask for, whether they're locked or not.
+// All the hall's clips, locked or not. A hall's own `clips` can lack some of its locked heat, as
+// when a day is copied over one that has a lock.
 pub fn clips_of(hall: Hall) -> Heating { (hall.clips else draft(hall)).plus(hall.locked) }
 
 // The locked clips stay, and their warmth is counted.

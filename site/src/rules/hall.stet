@@ -66,8 +66,8 @@ pub table InHand | degrees: Degrees | label: Str {
 pub InHand is Json
 
 // `clips` is none for as long as they follow the bookings, and haven't been trimmed by hand.
-// The locked clips are kept apart from it, so that nothing that's done to the others can reach
-// them.
+// `locked` is heated whether or not `clips` has it too, and saved halls come both ways. So to find
+// a hall's clips, call `clips_of` in draft.stet.
 pub data Hall {
   rooms: List<Room>,
   weather: Weather,

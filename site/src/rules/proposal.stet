@@ -7,7 +7,8 @@ import ./squeeze { propose, serves }
 import ./timer { Program, obeys }
 import ./week { Minute }
 
-// Other files can't change one part of this, so the parts can't get out of step.
+// Other files can't change one part of this, so the parts can't get out of step. `clips` has them
+// all, locked or not.
 pub type Proposal {
   pub readonly hall: Hall,
   pub readonly clips: Heating,
@@ -29,7 +30,8 @@ pub type Proposal {
     and follows_from(@by_timer, @hall, @by_timer.heating)
   claim follows_from(@by_clips, @hall, @clips)
 
-// The hall's locked clips count, whether or not they're among those that are asked for.
+// The hall's locked clips are added here, so that no caller can get a program that leaves one out.
+// The page relies on that, and asks for just the unlocked clips.
 pub fn Proposal.new(hall: Hall, asked: Heating) -> Proposal {
   claim result.hall == hall and result.clips == asked.plus(hall.locked)
 

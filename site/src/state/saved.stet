@@ -31,11 +31,13 @@ fn hear_other_tab() {
 }
 
 pub live hall = @store.value
-pub live clips = clips_of(@hall)
-pub live unlocked = @clips.without(@hall.locked)
 pub live is_unreadable = @store.is_unreadable
 pub live can_undo = @history.can_undo()
 pub live can_redo = @history.can_redo()
+
+// All the clips, locked or not, and the part of them that can be trimmed.
+pub live clips = clips_of(@hall)
+pub live unlocked = @clips.without(@hall.locked)
 
 // A change goes by the positions in the hall that's shown, so it can't be made to a newer one.
 fn save(next: Hall) -> Bool {
@@ -74,11 +76,17 @@ pub fn slide(make_change: fn(edit Hall)) -> Bool {
 pub fn settle() { @is_sliding = false }
 
 // From now on the clips are the caretaker's own, and stop following the bookings.
-pub fn set_clips(clips: Heating) -> ignorable Bool {
-  change(it => it.clips = clips.plus(it.locked))
+fn set_clips(clips: Heating) -> ignorable Bool { change(it => it.clips = copy clips) }
+
+// Returns false if the change is refused. If the clips come out the same with the locked ones put
+// back, nothing is saved, and any that follow the bookings still do.
+pub fn set_unlocked(unlocked: Heating) -> ignorable Bool {
+  with_locked = unlocked.plus(@hall.locked)
+  with_locked == @clips or set_clips(with_locked)
 }
 
-// All the heat stays where it is, so the card doesn't change.
+// All the heat stays where it is, so the card doesn't change. That takes saving the clips too,
+// since heat that's only in `locked` would go with its lock.
 pub fn set_lock(day: Day, clip: Span, is_locked: Bool) {
   shown = copy @clips
   change(it => {

@@ -25,8 +25,8 @@ var chosen_before_press: (Day, Span)? = none
 // A drag is over if the clips change under it, as by an undo or in another tab.
 pub live drag: Drag? = if @begun is some(it) and it.before == saved.unlocked { it } else { none }
 
-// The unlocked clips as they'd be if the drag were let go now.
-pub live clips = if @drag is some(it) and it.span() is some(span) {
+// The unlocked clips with the drag so far, which may have taken one over a locked clip.
+pub live unlocked = if @drag is some(it) and it.span() is some(span) {
   replaced(it.before, it.day, it.hold?.clip, span)
 } else {
   saved.unlocked
@@ -38,7 +38,8 @@ fn replaced(take heating: Heating, day: Day, clip: Span?, replacement: Span) -> 
   heating
 }
 
-// A day's clips, locked and unlocked, in order.
+// All of a day's clips in order, as its track shows them. Unlike `saved.clips`, this keeps a locked
+// clip apart from an unlocked one that touches it.
 pub fn clips_on(day: Day) -> List<Span> {
   (saved.unlocked.on(day).spans + saved.hall.locked.on(day).spans).sorted_by(clip => clip.start)
 }
@@ -90,7 +91,7 @@ pub fn add_at(day: Day, minute: Minute) {
 pub fn delete(day: Day, clip: Span) {
   var changed = copy saved.unlocked
   changed.on(day).remove(clip)
-  saved.set_clips(changed)
+  saved.set_unlocked(changed)
 }
 
 pub fn toggle_lock(day: Day, clip: Span) {
@@ -99,8 +100,7 @@ pub fn toggle_lock(day: Day, clip: Span) {
 }
 
 fn put(day: Day, clip: Span?, replacement: Span) {
-  changed = replaced(saved.unlocked, day, clip, replacement).plus(saved.hall.locked)
-  is_made = changed == saved.clips or saved.set_clips(changed)
+  is_made = saved.set_unlocked(replaced(saved.unlocked, day, clip, replacement))
 
   // After a refusal, what's at that time may be a clip of another tab's.
   if is_made { select_at(day, replacement) } else { @chosen = clip.map(it => (day, it)) }
