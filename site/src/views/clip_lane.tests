@@ -82,39 +82,6 @@ test "the right button does nothing on the track, and leaves no clip held for th
   expect shown_cost(tab) == "£74.47"
 }
 
-test "clips can be added, nudged and deleted without dragging" {
-  tab = open_hall(simple_hall())
-  tab.type("Playhead", "1440")
-  tab.click("Add a clip")
-  tab.click("On earlier")
-  tab.click("On earlier")
-  tab.click("Off later")
-  expect shown_clips(tab) == ["09:00–11:00", "22:50–24:00"]
-
-  tab.press_in("Clip 09:00–11:00", "right")
-  tab.press("right")
-  expect shown_clips(tab) == ["09:10–11:10", "22:50–24:00"]
-  tab.press("delete")
-  tab.press("delete")
-  expect shown_clips(tab) == ["22:50–24:00"] and not tab.is_visible("Delete clip")
-
-  tab.click("Clip 22:50–24:00")
-  tab.click("Delete clip")
-  expect shown_clips(tab).is_empty()
-}
-
-test "clips follow the bookings until one is trimmed" {
-  tab = open_hall(simple_hall())
-  tab.click("Clips follow the bookings")
-  expect shown_clips(tab) == ["08:05–11:00"] and tab.count(css(".booking.cold")) == 0
-
-  // Only selecting a clip leaves it following.
-  tab.click("Clip 08:05–11:00")
-  expect tab.is_checked("Clips follow the bookings")
-  tab.click("Off later")
-  expect not tab.is_checked("Clips follow the bookings")
-}
-
 test "another tab's change is shown, and can't be undone from this one" {
   tab = open_hall(simple_hall())
   tab.press_in("Clip 09:00–11:00", "right")

@@ -6,7 +6,8 @@ import ../rules/week { Day, clock_text, day_minutes, length_text, tick_minutes }
 import ../state/plan
 import ../state/playhead { Source }
 import ./bars { Bar, HeatStrip, percent }
-import ./clip_lane { ClipLane, ClipTools }
+import ./clip_lane { ClipLane }
+import ./clip_tools { ClipTools }
 import ./room_lane { RoomLane, RoomReadings }
 import ./scene { Scene }
 
