@@ -26,7 +26,7 @@ pub view ClipLane() {
 
     // After a tap, the browser would give the focus to whatever is nearest, selected or not.
     if event.touch { event.prevent_default() }
-    @gesture = Gesture(event)
+    @gesture = :press(event)
     playhead.pause()
     trimming.begin(playhead.day, hold, minute_under(event))
   }
@@ -34,9 +34,9 @@ pub view ClipLane() {
   fn follow(event: PointerEvent) {
     if edit @gesture is some(it) and it.is_by(event) {
       it.follow(event)
-      match it.kind {
-        :press => {}
-        :drag => trimming.move_to(minute_under(event))
+      match it {
+        :press(_) => {}
+        :drag(_) => trimming.move_to(minute_under(event))
         :swipe => take_back()
       }
     }

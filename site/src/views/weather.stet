@@ -3,14 +3,14 @@ import ../rules/gesture { Gesture, can_scroll }
 import ../rules/hall { Weather, coldest_weather, mildest_weather }
 import ../state/saved
 
-// The browser moves a thumb as soon as a finger lands, before it knows whether that's to scroll.
-// Once the page is scrolling, fingers send only touch events, and they can still move a thumb.
-type Finger = off | down(Gesture) | scrolling
-
 pub view WeatherSlider() {
   live weather = saved.hall.weather
   var range = Range { low: @weather.night, high: @weather.day }
-  var finger = Finger.off
+
+  // The browser moves a thumb as soon as a finger or a pen lands, before it knows whether that's to
+  // scroll. So the thumb only counts once that's dragging or has been lifted. A mouse's always
+  // does.
+  var finger: Gesture? = none
 
   // An undo changes the weather without the slider.
   task follow_weather {
@@ -28,27 +28,27 @@ pub view WeatherSlider() {
 
   fn hear_thumb() {
     match @finger {
-      :off => use_range()
-      :down(gesture) => if gesture.kind == :drag { use_range() }
-      :scrolling => show_weather()
+      none | some(:drag(_)) => use_range()
+      some(:press(_)) => {}
+      some(:swipe) => show_weather()
     }
   }
 
   fn follow(event: PointerEvent) {
-    if edit @finger is :down(gesture) {
+    if edit @finger is some(gesture) and gesture.is_by(event) {
       gesture.follow(event)
-      if gesture.kind == :swipe { scroll() }
+      if gesture is :swipe { show_weather() }
     }
   }
 
   fn scroll() {
-    @finger = :scrolling
+    @finger = :swipe
     show_weather()
   }
 
   fn lift() {
-    if @finger is :down(_) { use_range() }
-    @finger = :off
+    if @finger is some(:press(_) | :drag(_)) { use_range() }
+    @finger = none
     saved.settle()
   }
 
@@ -56,6 +56,10 @@ pub view WeatherSlider() {
     <p>
       <strong>"Outside"</strong> <span>"{@weather.night}° at night, {@weather.day}° by day"</span>
     </p>
+    // Once the page is scrolling, fingers send only touch events, and they can still move a thumb.
+    // So a touchstart with no pointerdown before it is a finger that has joined a scroll. And after
+    // a pointercancel there's no pointerup, so only a touchend or a touchcancel says that the
+    // finger has gone. The pointer events are still needed, since a pen may send no touch events.
     <range_slider.Slider
       aria-label="Weather"
       low_label="Night temperature"
@@ -65,11 +69,11 @@ pub view WeatherSlider() {
       value={edit @range}
       on.input={hear_thumb()}
       on.change={saved.settle()}
-      on.pointerdown={@finger = if can_scroll(event) { :down(Gesture(event)) } else { :off }}
+      on.pointerdown={@finger = if can_scroll(event) { :press(event) } else { none }}
       on.pointermove={follow(event)}
       on.pointerup={if can_scroll(event) { lift() }}
       on.pointercancel={if can_scroll(event) { scroll() }}
-      on.touchstart={if @finger is :off { scroll() }}
+      on.touchstart={if @finger is none { scroll() }}
       on.touchend={lift()}
       on.touchcancel={lift()}
     />
