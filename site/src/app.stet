@@ -3,8 +3,8 @@ import site
 import widgets/shortcuts { Command }
 import widgets/tabs
 import widgets/tooltips
+import ./state/pressing
 import ./state/saved
-import ./state/trimming
 import ./views/bookings { Bookings }
 import ./views/rooms { Rooms }
 import ./views/savings { Savings }
@@ -36,7 +36,7 @@ fn run(shortcut: Shortcut) {
   match shortcut {
     :undo => saved.undo()
     :redo => saved.redo()
-    :cancel_drag => trimming.cancel()
+    :cancel_drag => pressing.cancel_drag()
   }
 }
 
@@ -44,11 +44,11 @@ view Page() {
   var listener = shortcuts.Listener()
   var screen = Screen.timeline
 
-  // A drag would never hear that it was let go, once its track has gone.
-  task end_drag {
+  // The clips' track goes with its screen.
+  task end_press {
     restart on @screen
 
-    trimming.cancel()
+    pressing.abandon()
   }
 
   fn show_timeline() {

@@ -1,9 +1,9 @@
 // All that follows from the hall and all its clips, including one that's locked or being dragged.
 import ../rules/proposal { Proposal }
+import ./pressing
 import ./saved
-import ./trimming
 
-live whole = Proposal(saved.hall, trimming.unlocked)
+live whole = Proposal(saved.hall, pressing.unlocked)
 
 // A view reads just the parts that it shows, so it's only drawn again when one of those changes.
 pub live hall = @whole.hall

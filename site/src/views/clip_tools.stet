@@ -3,6 +3,7 @@ import icons { Icon }
 import ../rules/trim { Grip }
 import ../rules/week { Minute, Span, clock_text }
 import ../state/playhead
+import ../state/pressing
 import ../state/saved
 import ../state/trimming
 import ./clip_keys { delete }
@@ -17,7 +18,7 @@ pub view ClipTools() {
       <CopyDay/>
     </div>
     if trimming.selected_on(playhead.day) is some(clip) {
-      shown = trimming.drag?.span() else clip
+      shown = pressing.drag?.span() else clip
       is_locked = trimming.is_locked(playhead.day, clip)
       <button class="ghost small" on.click={trimming.toggle_lock(playhead.day, clip)}>
         <Icon name={if is_locked { icons.lock_open } else { icons.lock }}/>

@@ -8,8 +8,7 @@ pub view WeatherSlider() {
   var range = Range { low: @weather.night, high: @weather.day }
 
   // The browser moves a thumb as soon as a finger or a pen lands, before it knows whether that's to
-  // scroll. So the thumb only counts once that's dragging or has been lifted. A mouse's always
-  // does.
+  // scroll. So its thumb only counts in a drag, or once it's lifted. For a mouse this is none.
   var finger: Gesture? = none
 
   // An undo changes the weather without the slider.
