@@ -6,6 +6,7 @@ import ../rules/hall { Room, most_rooms, price_text, read_price }
 import ../rules/heat { degrees_text }
 import ../rules/warm_ups { worst_miss }
 import ../rules/week { length_text }
+import ../state/notice { Notice }
 import ../state/saved
 import ./room_forms { RoomForm, WarmUpForm }
 import ./warm_up_chart { WarmUpChart }
@@ -120,16 +121,15 @@ fn with_point(number: Str) -> Text {
 }
 
 view FuelFields() {
-  // A refusal shows for as long as the hall has this version.
-  var refused_at: Int? = none
+  // This is the view's own, so it also goes on leaving Rooms.
+  var refusal = Notice<Text>()
 
   fn set_price(typed: Str) {
-    price = read_price(with_point(unicode.trim(typed))) else {
-      @refused_at = saved.version
-      return
-    }
+    price = read_price(with_point(unicode.trim(typed))) else return @refusal.post(
+      "That wasn't saved. Give from 0 to 200 pence, with up to four decimals."
+    )
 
-    @refused_at = none
+    @refusal.clear()
     saved.change(it => it.fuel.price = price)
   }
 
@@ -152,11 +152,7 @@ view FuelFields() {
       </label>
     </div>
     <div class="refusal">
-      if @refused_at == saved.version {
-        <p class="danger" role="alert">
-          "That wasn't saved. Give from 0 to 200 pence, with up to four decimals."
-        </p>
-      }
+      if @refusal.current() is some(words) { <p class="danger" role="alert">{words}</p> }
     </div>
   </section>
 }
