@@ -56,6 +56,13 @@ pub fn hall_with_stage() -> Hall {
 
 pub fn go_to(tab: BrowserTab, screen: Str) { tab.click(role(:tab, screen)) }
 
+// The simple hall, on its Rooms screen.
+pub fn open_rooms() -> BrowserTab {
+  tab = open_hall(simple_hall())
+  go_to(tab, "Rooms")
+  tab
+}
+
 pub fn show_day(tab: BrowserTab, day: Str) { tab.click(css("[role=tab]", text: day)) }
 
 // Shows a day on the timeline, and reads its clips.

@@ -9,11 +9,4 @@ ul:empty { display: none }
 li { display: flex; align-items: center; justify-content: space-between; margin: 0; border-bottom: 1px dotted var(--rule) }
 .trust { font-size: 0.85rem; font-style: italic }
 
-.fuel { display: grid; gap: 0.5rem }
-.fuel .pair { max-width: 26rem }
-
-/* A price is refused as he presses something else, which mustn't move from under him. */
-.refusal { min-height: 1lh; font-size: 0.85rem }
-@media (max-width: 520px) { .refusal { min-height: 2lh } }
-
 @media (max-width: 760px) { .room { grid-template-columns: minmax(0, 1fr) } }

@@ -1,13 +1,12 @@
-// The rooms, what the page has learned about each from its warm-ups, and the price of fuel.
-import browser
+// The rooms, and what the page has learned about each from its warm-ups.
 import icons { Icon }
 import unicode
-import ../rules/hall { Room, most_rooms, price_text, read_price }
+import ../rules/hall { Room, most_rooms }
 import ../rules/heat { degrees_text }
-import ../rules/warm_ups { worst_miss }
+import ../rules/trust { trust }
 import ../rules/week { length_text }
-import ../state/notice { Notice }
 import ../state/saved
+import ./fuel_fields { FuelFields }
 import ./room_forms { RoomForm, WarmUpForm }
 import ./warm_up_chart { WarmUpChart }
 
@@ -88,71 +87,5 @@ view RoomCard(at: Size, room: Room, on.open: Form) {
       </div>
     </div>
     <WarmUpChart room={room}/>
-  </section>
-}
-
-// Says how far the forecast for this room can be trusted.
-fn trust(room: Room) -> Text {
-  if room.warm_ups.is_empty() {
-    return "With no warm-up to go by, this room's forecast is only a guess."
-  }
-
-  miss = worst_miss(room.warm_ups, room.model())
-  if miss > 1.0 {
-    return "The forecast misses a warm-up by {miss.to_fixed(1)}°. Check for a wrong reading."
-  }
-
-  if room.warm_ups.any(warm_up => warm_up.to >= room.thermostat) {
-    return "A warm-up ends at or above the thermostat. If that had cut in, the room really warms faster."
-  }
-
-  shortest = room.warm_ups.map(warm_up => Int(warm_up.minutes)).min() else 0
-  if room.warm_ups.all(warm_up => warm_up.minutes < 2 * shortest) {
-    return "Add a much shorter or longer warm-up, to show how much heat the walls take."
-  }
-
-  "The forecast matches these to within {(max((miss * 10.0).ceil(), 1.0) / 10.0).to_fixed(1)}°."
-}
-
-// In some languages, a phone's keypad has a decimal comma and no point.
-fn with_point(number: Str) -> Text {
-  style = NumberFormat(navigator.language) catch _ { return number }
-  if style.format(0.5).has(',') { number.replace(",", ".") } else { number }
-}
-
-view FuelFields() {
-  // This is the view's own, so it also goes on leaving Rooms.
-  var refusal = Notice<Text>()
-
-  fn set_price(typed: Str) {
-    price = read_price(with_point(unicode.trim(typed))) else return @refusal.post(
-      "That wasn't saved. Give from 0 to 200 pence, with up to four decimals."
-    )
-
-    @refusal.clear()
-    saved.change(it => it.fuel.price = price)
-  }
-
-  fuel = saved.hall.fuel
-
-  <section class="fuel padded">
-    <h3>"Fuel"</h3>
-    <div class="pair">
-      <label>
-        "Price (pence a kWh)"
-        <input inputmode="decimal" value={price_text(fuel.price)} on.change={set_price(value)}/>
-      </label>
-      <label>
-        "Boiler efficiency (%)"
-        <input
-          inputmode="numeric"
-          value={fuel.efficiency}
-          on.change={saved.change(it => it.fuel.efficiency = value)}
-        />
-      </label>
-    </div>
-    <div class="refusal">
-      if @refusal.current() is some(words) { <p class="danger" role="alert">{words}</p> }
-    </div>
   </section>
 }
