@@ -1,6 +1,7 @@
 // What the page tests share: halls to open, and ways to work the page and read it back.
 import json
 import test_tabs { BrowserTab, becomes_true, css, open_blank_tab, role }
+import ./rules/fuel { Fuel }
 import ./rules/hall { Booking, Hall, Room, Weather }
 import ./rules/helpers { hall_with, heating_of, span }
 import ./rules/warm_ups { WarmUp }
@@ -41,7 +42,7 @@ pub fn simple_hall() -> Hall {
   Hall {
     ..hall_with([toddlers]),
     weather: Weather { night: 0, day: 0 },
-    fuel: hall.Fuel { price: 10.0, efficiency: 100 },
+    fuel: Fuel { price: 10.0, efficiency: 100 },
     clips: heating_of([(:monday, span("09:00-11:00"))]),
   }
 }

@@ -1,6 +1,7 @@
 // The halls that the page can start from.
 import ./draft { draft }
-import ./hall { Booking, Comfort, Fuel, Hall, Room, Weather }
+import ./fuel { Fuel }
+import ./hall { Booking, Comfort, Hall, Room, Weather }
 import ./timer { Timer }
 import ./warm_ups { WarmUp }
 import ./week { Day }

@@ -1,5 +1,6 @@
 // Everything that the caretaker enters.
 import json { Json }
+import ./fuel { Fuel }
 import ./heat { Degrees, Model, Walls }
 import ./schedule { Heating }
 import ./timer { Timer }
@@ -11,9 +12,6 @@ pub const most_rooms = 4
 
 pub type Comfort = Degrees where 5.0 <= it <= 30.0, "Give a temperature from 5 to 30."
 pub type Kilowatts = Decimal(1) where 0.1 <= it <= 500.0, "Give from 0.1 to 500 kW."
-pub type FourPlaces = Decimal(4)
-pub type Pence = FourPlaces where 0.0 <= it <= 200.0
-pub type Percent = Int where 30 <= it <= 500, "Give from 30 to 500 percent."
 
 pub data Booking { name: Text, day: Day, span: Span, wanted: Comfort }
 
@@ -34,25 +32,6 @@ pub const mildest_weather = 20
 
 // Every day of the week has this weather, in whole degrees.
 pub data Weather { night: Int, day: Int } where coldest_weather <= night <= day <= mildest_weather
-
-pub data Fuel { price: Pence, efficiency: Percent }
-
-pub Fuel is Json {
-  version = 2
-  fn upgrade(take old: FuelV1) -> Fuel {
-    Fuel { price: Pence.units(100 * old.price.units), efficiency: old.efficiency }
-  }
-}
-
-// Halls were once saved with two decimals in their price.
-type PenceV1 = Decimal(2) where 0.0 <= it <= 200.0
-data FuelV1 { price: PenceV1, efficiency: Percent }
-pub FuelV1 is Json
-
-pub fn read_price(text: Str) -> Pence? { Pence.of(try FourPlaces.read(text)) }
-
-// Writes "7.00", "6.294" or "6.2945".
-pub fn price_text(price: Pence) -> Text { price.text().trim_suffix("0").trim_suffix("0") }
 
 // How far above what each booking wants the page aims. Each clip leaves warmth in the walls that
 // the later ones rely on, so with nothing in hand a small trim on Monday can chill the whole week.

@@ -1,7 +1,8 @@
 import random
 import ./example
+import ./fuel { Fuel, Pence }
 import ./grouping { Blocks }
-import ./hall { Booking, Fuel, Hall, Room, Weather }
+import ./hall { Booking, Hall, Room, Weather }
 import ./heat { Degrees, Walls }
 import ./schedule { Heating, Step }
 import ./switches { Switch }
@@ -107,7 +108,7 @@ pub fn varied_hall(seed: Int) -> Hall {
     rooms,
     weather: Weather { night, day: night + rng.below(9) },
     fuel: Fuel {
-      price: hall.Pence.units(100 * (500 + rng.below(2500))),
+      price: Pence.units(100 * (500 + rng.below(2500))),
       efficiency: 70 + rng.below(250),
     },
     timer: Timer {

@@ -1,7 +1,7 @@
 // What a week of heating would come to: the temperatures, the bill, and who would be cold.
 import ./cold { ColdBooking, find_cold, lists_just_the_cold }
 import ./forecast { Forecast, forecast }
-import ./hall { Fuel, Hall, Place }
+import ./hall { Hall, Place }
 import ./schedule { Heating }
 import ./squeeze { propose }
 import ./timer { Capacity, Timer }
@@ -47,13 +47,7 @@ pub fn look_ahead(hall: Hall, heating: Heating) -> Outlook {
 pub fn outlook_of(hall: Hall, heating: Heating, take forecasts: List<Forecast>) -> Outlook {
   fuel_kwh = forecasts.sum(week => week.heat_kwh) * 100.0 / F64(hall.fuel.efficiency)
   cold = find_cold(hall.rooms, forecasts)
-  Outlook { heating, forecasts, cold, fuel_kwh, pence: cost(fuel_kwh, hall.fuel) }
-}
-
-fn cost(fuel_kwh: F64, fuel: Fuel) -> Int {
-  // In hundredths of a penny, a price with two decimals is exact.
-  hundredths = F64(fuel.price.units) / 100.0
-  (fuel_kwh * hundredths / 100.0).round().to_int() else panic("the bill isn't a number")
+  Outlook { heating, forecasts, cold, fuel_kwh, pence: hall.fuel.cost(fuel_kwh) }
 }
 
 pub fn Outlook.is_cold(self, place: Place) -> Bool { @cold.any(entry => entry.place == place) }

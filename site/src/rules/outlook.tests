@@ -1,4 +1,5 @@
 import ./example
+import ./fuel { Fuel }
 import ./hall { Room, Weather }
 import ./helpers { hall_with, heating_of, span }
 

@@ -1,5 +1,6 @@
 import ./draft { draft }
-import ./hall { Booking, Fuel, Room, Weather }
+import ./fuel { Fuel }
+import ./hall { Booking, Room, Weather }
 import ./heat { Degrees, Walls }
 import ./helpers { hall_with, heating_of, span }
 import ./warm_ups { WarmUp }

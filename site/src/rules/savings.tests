@@ -2,7 +2,8 @@
 import random
 import ./cut { cut_waste }
 import ./draft { clips_of }
-import ./hall { Booking, Fuel, InHand, Weather }
+import ./fuel { Fuel }
+import ./hall { Booking, InHand, Weather }
 import ./helpers { hall_with, heating_of, run_timer, varied_hall }
 import ./outlook { look_ahead }
 import ./timer { Program }

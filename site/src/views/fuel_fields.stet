@@ -1,7 +1,7 @@
 // The price of fuel and the boiler's efficiency, at the foot of the Rooms screen.
 import browser
 import unicode
-import ../rules/hall { price_text, read_price }
+import ../rules/fuel { price_text, read_price }
 import ../state/notice { Notice }
 import ../state/saved
 
