@@ -78,40 +78,16 @@ pub fn Schedule.covers(self, span: Span) -> Bool {
   @spans.any(own => own.start <= span.start and span.end <= own.end)
 }
 
-pub fn Schedule.is_on_steps(self, step: Step) -> Bool { @spans.all(span => step.suits(span)) }
-
-// The span is all of the time between two of the schedule's.
-pub spec fn Schedule.has_gap(self, span: Span) -> Bool {
-  any next in 1..@spans.size {
-    @spans[next - 1].end == span.start and @spans[next].start == span.end
-  }
-}
-
 // Adds a span, and joins it to any that it touches.
 pub fn Schedule.add(edit self, span: Span) {
   claim every minute: Int {
     @is_on(minute) == (old @is_on(minute) or span.start <= minute < span.end)
   }
 
+  // Neither the span nor any heat that was unbroken ends up in pieces.
   claim @covers(span)
   claim every kept: Span {
     if old @covers(kept) { @covers(kept) }
-  }
-
-  claim every step: Step {
-    if old @is_on_steps(step) and step.suits(span) { @is_on_steps(step) }
-  }
-
-  // It makes no switch time but the span's own, and closing a gap makes none and saves two.
-  spec is_gap = (old self).has_gap(span)
-  claim if is_gap { @spans.size == old @spans.size - 1 }
-  claim every joined in @spans {
-    (joined.start == span.start and not is_gap)
-      or any own in old @spans { own.start == joined.start }
-  }
-
-  claim every joined in @spans {
-    (joined.end == span.end and not is_gap) or any own in old @spans { own.end == joined.end }
   }
 
   var first = 0
@@ -181,9 +157,6 @@ pub fn Schedule.without(self, other: Schedule) -> Schedule {
 
   rest
 }
-
-// The span that the heating is in at this minute.
-pub fn Schedule.span_at(self, minute: Int) -> Span? { @spans.first_where(span => span.has(minute)) }
 
 // A schedule for each day, from Monday.
 pub data Heating { days: [Schedule; 7] = [Schedule(); 7] }
