@@ -68,7 +68,7 @@ pub fn follow(event: PointerEvent, minute: Minute) {
     it.gesture.follow(event)
     match it.gesture {
       :press(_) => {}
-      :drag(_) => if edit it.drag is some(dragged) { dragged.to = minute }
+      :drag(_) => if edit it.drag is some(dragged) and dragged.to != minute { dragged.to = minute }
       :swipe => take_back()
     }
   }
