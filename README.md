@@ -65,7 +65,7 @@ A rule that's marked **Proved** holds for any hall, clips and timer, as [explain
 
 ### The card
 
-- **Proved:** There's always a card. It never uses more switch times than the timer holds, and each falls on one of its steps before 24:00.
+- **Proved:** There are always settings to propose. They never use more switch times than the timer holds, and each falls on one of its steps before 24:00.
 - **Proved:** Days in a group have identical settings. Every day is in exactly one group, and each group is one that the timer can make.
 - **Proved:** The timer is on whenever a clip is, locked or not. Each on is within a step of the start of a clip on one of the group's days, or is at the day's last step. Each off is within a step of the end of one, or is at 00:00.
 - **Proved:** With no clips there's no heat. Otherwise the timer is on for no longer than if it heated every day from the earliest clip's start to the latest clip's end, on its steps.
